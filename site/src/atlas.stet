@@ -1,0 +1,164 @@
+// What each character looks like: its parts, their parts, and its variant forms. There are no
+// meanings here, so nothing that's worked out from an Atlas can depend on one.
+import ./places { Layout, Route, Slot }
+
+// This keeps searches quick. The busiest characters in everyday use have about a dozen.
+pub const max_pieces = 24
+
+// `parts` has a character for each of the layout's slots, in order.
+pub data Shape {
+  layout: Layout = :whole,
+  parts: List<Char> = [],
+  variant_of: Char? = none,
+  is_only_a_part: Bool = false,
+} where parts.size == layout.slots.size
+
+// One occurrence of a shape inside a character. The character itself has the empty route.
+pub data Piece { glyph: Char, route: Route }
+
+pub type Flaw =
+  | unknown_part(glyph: Char, part: Char)
+  | unknown_variant(glyph: Char, other: Char)
+  | variant_of_itself(glyph: Char)
+  | inside_itself(glyph: Char)
+  | too_many_pieces(glyph: Char)
+
+pub type Atlas { pub readonly shapes: Map<Char, Shape>, pieces: Map<Char, List<Piece>> }
+  claim every glyph, _ in @shapes { @pieces.has(glyph) }
+  claim every glyph, list in @pieces { is_breakdown(@shapes, glyph, list) }
+  claim every glyph, shape in @shapes { has_sound_links(@shapes, glyph, shape) }
+
+pub fn Shape.part_in(self, slot: Slot) -> Char? { @parts[try @layout.slots.find(slot)] }
+
+// What's found by following a route down from `whole`, if it leads anywhere.
+pub spec fn glyph_at(shapes: Map<Char, Shape>, whole: Char, route: [Slot]) -> Char? {
+  last = route.last() else return whole
+  holder = try glyph_at(shapes, whole, route[..route.size - 1])
+  (try shapes.get(holder)).part_in(last)
+}
+
+// The list has everything that any route leads to, however long, and has nothing else.
+pub spec fn is_breakdown(shapes: Map<Char, Shape>, whole: Char, pieces: [Piece]) -> Bool {
+  (every piece: Piece {
+    pieces.has(piece) == (glyph_at(shapes, whole, piece.route) == piece.glyph)
+  }) and (every piece in pieces { piece.route.is_empty() or piece.glyph != whole })
+}
+
+spec fn has_sound_links(shapes: Map<Char, Shape>, glyph: Char, shape: Shape) -> Bool {
+  shape.parts.all(part => shapes.has(part))
+    and (if shape.variant_of is some(other) { other != glyph and shapes.has(other) } else { true })
+}
+
+pub fn Atlas.of(take shapes: Map<Char, Shape>) -> Atlas {
+  claim if succeeds { result.shapes == shapes }
+
+  var pieces = Map<Char, List<Piece>>()
+  for glyph, shape in shapes {
+    invariant every done, its in shapes {
+      _rest.has(done) or (pieces.has(done) and has_sound_links(shapes, done, its))
+    }
+
+    invariant every done, list in pieces { is_breakdown(shapes, done, list) }
+
+    check_links(shapes, glyph, shape)
+    pieces[glyph] = take_apart(shapes, glyph)
+  }
+
+  Atlas { shapes, pieces }
+}
+
+// The character itself and all that's inside it, outermost first. An unknown one has no pieces.
+pub fn Atlas.pieces_of(self, glyph: Char) -> [Piece] {
+  claim if @shapes.has(glyph) { is_breakdown(@shapes, glyph, result) }
+
+  list = @pieces.get(glyph) else return []
+  list
+}
+
+// A link works in both directions, but links aren't chained, and looking alike counts for nothing.
+pub fn Atlas.are_linked(self, a: Char, b: Char) -> Bool {
+  @shapes.get(a)?.variant_of == b or @shapes.get(b)?.variant_of == a
+}
+
+pub fn Atlas.variants_of(self, glyph: Char) -> List<Char> {
+  claim every other: Char {
+    result.has(other) == (@shapes.has(other) and @are_linked(glyph, other))
+  }
+
+  @shapes.keys().filter(other => @are_linked(glyph, other))
+}
+
+fn check_links(shapes: Map<Char, Shape>, glyph: Char, shape: Shape) {
+  claim succeeds == has_sound_links(shapes, glyph, shape)
+
+  if shape.parts.first_where(part => not shapes.has(part)) is some(part) {
+    fail Flaw.unknown_part(glyph, part)
+  }
+
+  other = shape.variant_of else return
+  if other == glyph { fail Flaw.variant_of_itself(glyph) }
+  if not shapes.has(other) { fail Flaw.unknown_variant(glyph, other) }
+}
+
+// Opens each piece in turn, and adds its parts to the end of the list.
+pub fn take_apart(shapes: Map<Char, Shape>, whole: Char) -> List<Piece> {
+  claim if succeeds { is_breakdown(shapes, whole, result) }
+
+  var pieces: List<Piece> = [Piece { glyph: whole, route: [] }]
+  var opened = 0
+  while opened < pieces.size {
+    invariant 0 <= opened <= pieces.size and pieces.has(Piece { glyph: whole, route: [] })
+    invariant every piece in pieces { glyph_at(shapes, whole, piece.route) == piece.glyph }
+    invariant every piece in pieces { piece.route.is_empty() or piece.glyph != whole }
+    invariant every holder in pieces[..opened] { has_parts_of(shapes, pieces, holder) }
+
+    parts = parts_of(shapes, pieces[opened])
+    if parts.any(part => part.glyph == whole) { fail Flaw.inside_itself(whole) }
+    pieces.append(parts)
+    if pieces.size > max_pieces { fail Flaw.too_many_pieces(whole) }
+    opened += 1
+  }
+
+  prove every piece: Piece {
+    pieces.has(piece) or glyph_at(shapes, whole, piece.route) != piece.glyph
+  } by {
+    every_route_is_listed(shapes, whole, pieces, piece.route)
+  }
+
+  pieces
+}
+
+fn parts_of(shapes: Map<Char, Shape>, holder: Piece) -> List<Piece> {
+  claim every piece: Piece { result.has(piece) == is_part_of(shapes, piece, holder) }
+
+  shape = shapes.get(holder.glyph) else return []
+  shape.layout.slots.filter_map(slot => {
+    Piece { glyph: try shape.part_in(slot), route: holder.route + [slot] }
+  })
+}
+
+spec fn is_part_of(shapes: Map<Char, Shape>, piece: Piece, holder: Piece) -> Bool {
+  last = piece.route.last() else return false
+  shape = shapes.get(holder.glyph) else return false
+  piece.route[..piece.route.size - 1] == holder.route and shape.part_in(last) == piece.glyph
+}
+
+spec fn has_parts_of(shapes: Map<Char, Shape>, pieces: [Piece], holder: Piece) -> Bool {
+  every piece: Piece { pieces.has(piece) or not is_part_of(shapes, piece, holder) }
+}
+
+// A list that has the whole, and the parts of everything in it, reaches every depth.
+proof fn every_route_is_listed(
+  shapes: Map<Char, Shape>,
+  whole: Char,
+  pieces: [Piece],
+  route: Route,
+) {
+  require pieces.has(Piece { glyph: whole, route: [] })
+  require every holder in pieces { has_parts_of(shapes, pieces, holder) }
+  claim if glyph_at(shapes, whole, route) is some(glyph) { pieces.has(Piece { glyph, route }) }
+
+  if route.size > 0 {
+    every_route_is_listed(shapes, whole, pieces, route[..route.size - 1])
+  }
+}
