@@ -1,0 +1,135 @@
+// Finds the characters that have all of the parts that a reader has pinned.
+import ./atlas { Atlas, Piece }
+import ./places { Place, is_at, overlap }
+
+pub data Pin { glyph: Char, place: Place = :anywhere, takes_variants: Bool = true }
+
+// A character that matches, and the piece of it that answers each pin, in the pins' order.
+pub data Match { key glyph: Char, pieces: List<Piece> }
+
+// A part that could be pinned next, and how many candidates that would leave.
+pub data NextPart { key glyph: Char, remaining: Int }
+
+// Every pin has a piece that fits it, and no two pins share any ink. So one tree can't stand for
+// two, and nor can the trees of a pinned 林 be counted again.
+pub spec fn is_answer(atlas: Atlas, pins: [Pin], pieces: [Piece], chosen: [Piece]) -> Bool {
+  chosen.size == pins.size
+    and (every i in 0..pins.size { pieces.has(chosen[i]) and fits(atlas, pins[i], chosen[i]) })
+    and (every j in 0..chosen.size {
+      every i in 0..j { not overlap(chosen[i].route, chosen[j].route) }
+    })
+}
+
+pub spec fn is_candidate(atlas: Atlas, pins: [Pin], glyph: Char) -> Bool {
+  shape = atlas.shapes.get(glyph) else return false
+  not shape.is_only_a_part
+    and (any chosen: List<Piece> { is_answer(atlas, pins, atlas.pieces_of(glyph), chosen) })
+}
+
+// The characters that have the least left over come first.
+pub fn search(atlas: Atlas, pins: [Pin]) -> List<Match> {
+  claim every glyph: Char {
+    result.any(found => found.glyph == glyph) == is_candidate(atlas, pins, glyph)
+  }
+
+  claim every found in result {
+    is_answer(atlas, pins, atlas.pieces_of(found.glyph), found.pieces)
+  }
+
+  matches = atlas.shapes.keys().filter_map(glyph => match_of(atlas, pins, glyph))
+  matches.sorted_by(found => atlas.pieces_of(found.glyph).size)
+}
+
+// The parts that would still leave a candidate, with those that leave the most first.
+pub fn next_parts(atlas: Atlas, pins: [Pin]) -> List<NextPart> {
+  var remaining = Map<Char, Int>()
+  for found in search(atlas, pins) {
+    for glyph in shapes_in(atlas, found.glyph) {
+      if match_of(atlas, pins + [Pin { glyph }], found.glyph) is not none {
+        remaining.get_or_insert(glyph, 0) += 1
+      }
+    }
+  }
+
+  remaining
+    .map((glyph, count) => NextPart { glyph, remaining: count })
+    .sorted_by(it => -it.remaining)
+}
+
+// Every glyph that a pin could have and match something in this character.
+fn shapes_in(atlas: Atlas, whole: Char) -> Set<Char> {
+  Set.of(atlas.pieces_of(whole).flat_map(piece => [piece.glyph] + atlas.variants_of(piece.glyph)))
+}
+
+pub fn fits(atlas: Atlas, pin: Pin, piece: Piece) -> Bool {
+  // A different shape is only ever accepted when one of the two names the other as its variant.
+  claim if result and piece.glyph != pin.glyph {
+    pin.takes_variants
+      and (atlas.shapes.get(piece.glyph)?.variant_of == pin.glyph
+        or atlas.shapes.get(pin.glyph)?.variant_of == piece.glyph)
+  }
+
+  is_variant = pin.takes_variants and atlas.are_linked(pin.glyph, piece.glyph)
+  (piece.glyph == pin.glyph or is_variant) and is_at(piece.route, pin.place)
+}
+
+fn match_of(atlas: Atlas, pins: [Pin], glyph: Char) -> Match? {
+  claim (result is not none) == is_candidate(atlas, pins, glyph)
+  claim if result is some(found) {
+    found.glyph == glyph and is_answer(atlas, pins, atlas.pieces_of(glyph), found.pieces)
+  }
+
+  if (try atlas.shapes.get(glyph)).is_only_a_part { return none }
+  Match { glyph, pieces: try assign(atlas, pins, atlas.pieces_of(glyph)) }
+}
+
+// Taking the first piece that fits isn't enough, since a later pin may need that very one. So this
+// tries each in turn.
+fn assign(atlas: Atlas, pins: [Pin], free: [Piece]) -> List<Piece>? {
+  claim if result is some(chosen) { is_answer(atlas, pins, free, chosen) }
+  claim if result is none {
+    every chosen: List<Piece> { not is_answer(atlas, pins, free, chosen) }
+  }
+
+  [pin, ..] = pins else return some([])
+  if pins.any(wanted => not free.any(piece => fits(atlas, wanted, piece))) { return none }
+  for at, piece in free {
+    invariant every chosen: List<Piece> {
+      not (is_answer(atlas, pins, free, chosen) and free[..at].has(chosen[0]))
+    }
+
+    if not fits(atlas, pin, piece) { continue }
+    left = free.filter(other => not overlap(piece.route, other.route))
+    if assign(atlas, pins[1..], left) is some(others) { return [piece] + others }
+    prove every chosen: List<Piece> {
+      not (is_answer(atlas, pins, free, chosen) and chosen[0] == piece)
+    } by {
+      if chosen.size > 0 { prove not is_answer(atlas, pins[1..], left, chosen[1..]) }
+    }
+  }
+
+  none
+}
+
+// Asking for a part twice never finds a character that has it only once.
+pub proof fn two_never_match_one(atlas: Atlas, pin: Pin, glyph: Char) {
+  claim if is_candidate(atlas, [pin, pin], glyph) {
+    atlas.pieces_of(glyph).count(piece => fits(atlas, pin, piece)) >= 2
+  }
+}
+
+// Another pin can take candidates away, but never brings a new one.
+pub proof fn a_pin_only_narrows(atlas: Atlas, pins: [Pin], pin: Pin, glyph: Char) {
+  claim if is_candidate(atlas, pins + [pin], glyph) { is_candidate(atlas, pins, glyph) }
+
+  pieces = atlas.pieces_of(glyph)
+  prove every chosen: List<Piece> {
+    if is_answer(atlas, pins + [pin], pieces, chosen) {
+      any fewer: List<Piece> { is_answer(atlas, pins, pieces, fewer) }
+    }
+  } by {
+    if is_answer(atlas, pins + [pin], pieces, chosen) {
+      prove is_answer(atlas, pins, pieces, chosen[..pins.size])
+    }
+  }
+}
