@@ -1,0 +1,43 @@
+import ./starter { starter_set }
+
+fn held(holders: [Holder], depth: Depth) -> Text {
+  holders.filter(it => it.depth == depth).map(it => "{it.glyph}{it.count}").join(" ")
+}
+
+fn swaps(glyph: Char) -> List<Text> {
+  sideways(starter_set().atlas, glyph).map(group => {
+    "{group.slot.label}: {group.glyphs.map(it => "{it}").join("")}"
+  })
+}
+
+test "stepping out finds holders at any depth, and never the character itself" {
+  found = holders(starter_set().atlas, '林')
+  expect held(found, :main_part) == "厤1 森1 禁1 麻1"
+  expect held(found, :deeper) == "魔1 磨1 摩1 歴1 暦1"
+  expect held(found, :as_variant) == ""
+}
+
+test "a holder counts its repeats, and a variant is kept apart" {
+  found = holders(starter_set().atlas, '火')
+  expect held(found, :main_part) == "秋1 炎2 畑1 灯1 灰1"
+  expect held(found, :deeper) == "談2 淡2"
+  expect held(found, :as_variant) == "照1 点1 焦1 黒1 墨1 魚1 鯨1"
+}
+
+test "stepping sideways changes one part, and keeps the layout" {
+  expect swaps('時') == ["left: 詩侍持待特", "right: 明晴暗昭映昨"]
+  expect swaps('学') == ["bottom: 栄覚蛍"]
+  expect swaps('木').is_empty()
+}
+
+test "characters with the very same parts don't differ by one" {
+  expect swaps('本') == ["second layer: 禾東束"]
+}
+
+test "the trail is short, and going back cuts it" {
+  var trail = List<Char>()
+  for glyph in "abcdefghij".chars { extend_trail(edit trail, glyph) }
+  expect trail == "cdefghij".chars.list()
+  extend_trail(edit trail, 'd')
+  expect trail == ['c', 'd']
+}
