@@ -1,0 +1,23 @@
+.masthead, main { max-width: 84rem; margin: 0 auto; padding: 0 clamp(0.75rem, 2.5vw, 2rem) }
+main { padding-bottom: 3rem }
+
+.masthead { display: flex; flex-wrap: wrap; align-items: center; gap: 0.6rem 1.5rem; padding-block: 0.9rem }
+
+.title {
+  display: flex;
+  align-items: center;
+  gap: 0.65rem;
+  color: inherit;
+  font: 600 1.35rem / 1.1 var(--font-heading);
+  text-decoration: none;
+}
+
+.seal {
+  padding: 0.3rem;
+  border-radius: 6px;
+  background: var(--primary);
+  color: var(--primary-foreground);
+  font-size: 1.6rem;
+  line-height: 1;
+  rotate: -4deg;
+}

@@ -1,0 +1,164 @@
+// One character, and the three ways to step away from it.
+import icons { Icon }
+import ./address
+import ./atlas { Piece }
+import ./characters { Entry }
+import ./library
+import ./places { Slot, place_of }
+import ./steps { Depth, Swaps }
+import ./tiles { Glyph, Mark, PlaceIcon, ShapeCaution, Tile }
+
+var trail = List<Char>()
+
+task follow_the_reader {
+  restart on address.focus
+
+  steps.extend_trail(edit @trail, address.focus)
+}
+
+pub view Explorer() {
+  <div class="explorer">
+    <Trail/>
+    if library.set.entry(address.focus) is some(entry) {
+      <div class="panel stage" key={entry.glyph}>
+        <Portrait entry={entry}/>
+        <StepIn entry={entry}/>
+      </div>
+      <StepOut glyph={entry.glyph}/>
+      <StepSideways entry={entry}/>
+    } else {
+      <section class="panel missing">
+        <h1><Glyph glyph={address.focus}/>" isn't in this set"</h1>
+        <p>"The set is a small one. Look up a character that you know, and start from there."</p>
+      </section>
+    }
+  </div>
+}
+
+view Trail() {
+  <nav class="trail" aria-label="Your path">
+    <span class="hint">"Your path"</span>
+    for glyph in @trail {
+      <a href={address.link_to(glyph)} aria-current={if glyph == address.focus { "page" }}>
+        <Glyph glyph={glyph}/>
+      </a>
+    }
+  </nav>
+}
+
+view Portrait(entry: Entry) {
+  live variants = library.set.atlas.variants_of(entry.glyph)
+
+  <section class="portrait">
+    <h1><Glyph glyph={entry.glyph} class="square"/></h1>
+    <p class="meaning">{entry.name()}</p>
+    <p class="readings">
+      if entry.shape.is_only_a_part {
+        "Only a part. That's a nickname for its shape."
+      } else {
+        {entry.gloss.readings}
+      }
+    </p>
+    if not @variants.is_empty() {
+      <p class="variants hint">
+        "Linked variant form"
+        for variant in @variants {
+          <a href={address.link_to(variant)}><Glyph glyph={variant}/></a>
+        }
+      </p>
+    }
+  </section>
+}
+
+view StepIn(entry: Entry) {
+  <section class="step-in">
+    <hgroup>
+      <h2><Icon name={icons.zoom_in}/>"Step in"</h2>
+      <p>"The shapes that it's drawn from. Their own meanings needn't add up to its meaning."</p>
+    </hgroup>
+    if entry.shape.parts.is_empty() {
+      <p class="leaf">"This set doesn't take "<Glyph glyph={entry.glyph}/>" apart any further."</p>
+    } else {
+      <div class="branches"><Parts holder={Piece { glyph: entry.glyph, route: [] }}/></div>
+    }
+    if not entry.gloss.note.is_empty() { <p class="note">{entry.gloss.note}</p> }
+  </section>
+}
+
+view Parts(holder: Piece) {
+  shape = library.set.atlas.shapes.get(holder.glyph) else return
+
+  if shape.parts.is_empty() { return }
+  <ul>
+    for slot in shape.layout.slots {
+      glyph = shape.part_in(slot) else continue
+      <li>
+        <div class="piece">
+          <span class="slot"><PlaceIcon place={place_of([slot])}/>{slot.label}</span>
+          <Tile glyph={glyph}/>
+        </div>
+        <Parts holder={Piece { glyph, route: copy holder.route + [slot] }}/>
+      </li>
+    }
+  </ul>
+}
+
+view StepOut(glyph: Char) {
+  live holders = steps.holders(library.set.atlas, glyph)
+
+  <section class="panel step-out">
+    <hgroup>
+      <h2><Icon name={icons.zoom_out}/>"Step out"</h2>
+      <p>"Characters that have "<Glyph glyph={glyph}/>" somewhere inside them."</p>
+    </hgroup>
+    for depth in Depth.all {
+      group = @holders.filter(holder => holder.depth == depth)
+      if group.is_empty() { continue }
+      <h3>{depth.heading}</h3>
+      <ul class="tiles {depth.name}">
+        for holder in group {
+          <li>
+            <Tile glyph={holder.glyph}>
+              if holder.count > 1 { <Mark>"×{holder.count}"</Mark> }
+            </Tile>
+          </li>
+        }
+      </ul>
+    }
+    if @holders.is_empty() {
+      <p class="leaf">"Nothing in this set holds it."</p>
+    } else {
+      <ShapeCaution/>
+    }
+  </section>
+}
+
+view StepSideways(entry: Entry) {
+  live groups = steps.sideways(library.set.atlas, entry.glyph)
+
+  <section class="panel step-sideways">
+    <hgroup>
+      <h2><Icon name={icons.move_horizontal}/>"Step sideways"</h2>
+      <p>"The same layout, with just one part changed."</p>
+    </hgroup>
+    for group in @groups {
+      <SwapGroup group={group}/>
+    }
+    if entry.shape.parts.is_empty() {
+      <p class="leaf">"It's all one piece, so there's no part to change."</p>
+    } else if @groups.is_empty() {
+      <p class="leaf">"Nothing in this set differs from it by just one part."</p>
+    } else {
+      <ShapeCaution/>
+    }
+  </section>
+}
+
+view SwapGroup(group: Swaps) {
+  <h3><PlaceIcon place={place_of([group.slot])}/>"A different {group.slot.label}"</h3>
+  <ul class="tiles">
+    for glyph in group.glyphs {
+      <li><Tile glyph={glyph}/></li>
+    }
+  </ul>
+}

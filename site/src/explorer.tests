@@ -1,0 +1,51 @@
+import test_tabs { css, open_tab }
+import ./reader { glyphs_in }
+
+with test_tabs
+
+test "the first screen shows 林, and a step in each direction" {
+  tab = open_tab("/")
+  expect tab.texts(css(".portrait > *")).first_items(3) == ["林", "woods", "RIN, hayashi"]
+  expect glyphs_in(tab, ".step-in") == "木木"
+  expect tab.texts(css(".slot")) == ["left", "right"]
+  expect glyphs_in(tab, ".main_part") == "厤森禁麻" and glyphs_in(tab, ".deeper") == "魔磨摩歴暦"
+  expect tab.texts(css(".step-sideways h3")) == ["A different left", "A different right"]
+  expect glyphs_in(tab, ".step-sideways") == "休村校材柱板松梅根格机枚枯相"
+}
+
+test "a reader steps out, in and sideways, and can find her way back" {
+  tab = open_tab("/")
+  tab.click("魔 demon, magic")
+  expect glyphs_in(tab, ".step-in") == "麻广林木木鬼"
+  tab.click("麻 hemp")
+  tab.click("店 shop")
+  expect tab.texts(css(".trail a")) == ["林", "魔", "麻", "店"]
+  tab.back()
+  expect tab.texts(css("h1")) == ["麻"] and tab.texts(css(".trail a")) == ["林", "魔", "麻"]
+}
+
+test "repeats are counted, and variants are listed apart" {
+  tab = open_tab("/?at=火")
+  expect tab.texts(css(".variants a")) == ["灬"]
+  expect glyphs_in(tab, ".as_variant") == "照点焦黒墨魚鯨"
+  expect glyphs_in(tab, ".tile:has(.mark)") == "炎談淡"
+  expect tab.texts(css(".mark")) == ["×2", "×2", "×2"]
+  expect tab.is_visible("It's all one piece, so there's no part to change.")
+}
+
+test "each list of lookalikes says that a shape isn't a meaning" {
+  tab = open_tab("/?at=寺")
+  caution = "These share a shape. That doesn't show that they share a meaning."
+  expect tab.texts(css(".step-out .caution")) == [caution]
+  expect tab.texts(css(".step-sideways .caution")) == [caution]
+  tab.visit("/?at=氵")
+  expect tab.texts(css(".meaning")) == ["“three drops”"]
+  expect tab.is_visible("Only a part. That's a nickname for its shape.")
+}
+
+test "an address with an unknown character says so, and a senseless one starts over" {
+  tab = open_tab("/?at=鬱")
+  expect tab.texts(css("h1")) == ["鬱 isn't in this set"]
+  tab.visit("/?at=nonsense")
+  expect tab.texts(css("h1")) == ["林"]
+}
