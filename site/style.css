@@ -9,9 +9,9 @@
   --rule: light-dark(#e3d9c6, #3d362f);
   --wash: light-dark(#fbe9e1, #40261f);
   --radius: 8px;
-  --font-sans: system-ui, "Segoe UI", Roboto, "Liberation Sans", sans-serif;
-  --font-heading: "Iowan Old Style", "Palatino Linotype", Georgia, "Liberation Serif", serif;
-  --font-japanese: "Hiragino Mincho ProN", "Yu Mincho", "Noto Serif CJK JP", "Noto Serif JP", serif;
+  --font-sans: "Spare Strokes", -apple-system, "Segoe UI", Roboto, "Liberation Sans", sans-serif;
+  --font-heading: "Spare Strokes", "Iowan Old Style", "Palatino Linotype", Georgia, "Liberation Serif", serif;
+  --font-japanese: "Spare Strokes", "Hiragino Mincho ProN", "Yu Mincho", "Noto Serif CJK JP", "Noto Serif JP", serif;
 }
 
 [lang="ja"] { font-family: var(--font-japanese); font-weight: 400; font-synthesis: none }

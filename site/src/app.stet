@@ -1,6 +1,9 @@
 import site
 import ./explorer { Explorer }
+import ./spare_font/install { BrowserFonts, Fonts }
 import ./tiles { Glyph }
+
+with Fonts = BrowserFonts {}
 
 const config = site.Config { base: "./" }
 

@@ -1,7 +1,8 @@
 import test_tabs { css, open_tab }
-import ./reader { glyphs_in }
+import ./reader { FullFonts, glyphs_in }
+import ./spare_font/install { Fonts }
 
-with test_tabs
+with test_tabs, Fonts = FullFonts {}
 
 test "the first screen shows 林, and a step in each direction" {
   tab = open_tab("/")

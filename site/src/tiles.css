@@ -14,7 +14,7 @@
 }
 
 .tile:hover { border-color: var(--primary); background: var(--wash); translate: 0 -2px }
-.tile .glyph { font-size: 2.1rem; line-height: 1.2 }
+.tile .kanji { font-size: 2.1rem; line-height: 1.2 }
 
 .tile small {
   max-width: 100%;

@@ -11,7 +11,7 @@ pub view Tile(glyph: Char, children: view()) {
   live name = library.set.entry(glyph)?.name() else ""
 
   <a class="tile" href={address.link_to(glyph)} title={@name} aria-label="{glyph} {@name}">
-    <Glyph glyph={glyph} class="glyph"/>
+    <Glyph glyph={glyph} class="kanji"/>
     <small>{@name}</small>
     children()
   </a>

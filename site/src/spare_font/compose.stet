@@ -4,8 +4,8 @@ import ./strokes { Area, Drawings, Point, Stroke }
 
 type Drawing = List<Stroke>
 
-const margin = 5.0
-const gap = 6.0
+const margin = 6.0
+const gap = 7.5
 
 // It's none if the character has a part that strokes.txt doesn't cover.
 pub fn draw(atlas: Atlas, drawings: Drawings, glyph: Char) -> Drawing? {
