@@ -21,3 +21,6 @@ main { padding-bottom: 3rem }
   line-height: 1;
   rotate: -4deg;
 }
+
+search { display: grid; flex: 1 1 16rem; max-width: 26rem; margin-left: auto }
+search :global(input) { width: 100%; background: var(--card) }

@@ -1,5 +1,6 @@
 import site
 import ./explorer { Explorer }
+import ./lookup_field { LookupField }
 import ./spare_font/install { BrowserFonts, Fonts }
 import ./tiles { Glyph }
 
@@ -13,6 +14,7 @@ view Page() {
       <Glyph glyph={'字'} class="seal" aria-hidden="true"/>
       "Characters Inside Characters"
     </a>
+    <search><LookupField/></search>
   </header>
   <main>
     <Explorer/>

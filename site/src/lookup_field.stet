@@ -1,0 +1,33 @@
+import router
+import widgets/combobox
+import ./address
+import ./library
+import ./lookup { look_up }
+import ./tiles { Glyph }
+
+pub view LookupField() {
+  var typed = ""
+  live options = look_up(library.set, @typed)
+
+  <combobox.Combobox
+    aria-label="Start from a character that you know"
+    placeholder="Start from one you know: tree, neko, 森"
+    mode={:auto_highlight}
+    no_options="Nothing in this set goes by that."
+    text={@typed}
+    options={@options}
+    on.input={@typed = value}
+    on.pick={
+      @typed = ""
+      router.push(address.link_to(value.glyph))
+    }
+  >
+    view row(entry) {
+      <span class="option">
+        <Glyph glyph={entry.glyph} class="kanji"/>
+        <span>{entry.name()}</span>
+        <small>{entry.gloss.readings}</small>
+      </span>
+    }
+  </combobox.Combobox>
+}
