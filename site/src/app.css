@@ -24,3 +24,10 @@ main { padding-bottom: 3rem }
 
 search { display: grid; flex: 1 1 16rem; max-width: 26rem; margin-left: auto }
 search :global(input) { width: 100%; background: var(--card) }
+
+.workbench { display: grid; grid-template-columns: minmax(0, 1fr) 24rem; align-items: start; gap: 1rem }
+aside { display: grid; grid-template-columns: minmax(0, 1fr); gap: 1rem }
+
+@media (max-width: 62rem) {
+  .workbench { grid-template-columns: minmax(0, 1fr) }
+}

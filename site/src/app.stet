@@ -1,6 +1,9 @@
 import site
+import widgets/toasts
+import widgets/tooltips
 import ./explorer { Explorer }
 import ./lookup_field { LookupField }
+import ./pinboard { PinSummary, Pinboard }
 import ./spare_font/install { BrowserFonts, Fonts }
 import ./tiles { Glyph }
 
@@ -17,6 +20,11 @@ view Page() {
     <search><LookupField/></search>
   </header>
   <main>
-    <Explorer/>
+    <div class="workbench">
+      <div><Explorer/><PinSummary/></div>
+      <aside><Pinboard/></aside>
+    </div>
   </main>
+  <toasts.ToastList/>
+  <tooltips.Tooltips/>
 }

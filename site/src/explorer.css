@@ -39,6 +39,8 @@
 .variants { display: flex; flex-wrap: wrap; align-items: center; justify-content: center; gap: 0.4rem }
 .variants a { font-size: 1.5rem; text-decoration: none }
 
+.portrait .actions { display: grid; gap: 0.4rem; margin-top: 0.6rem }
+
 .step-in { display: flex; flex-direction: column; gap: 0.75rem }
 .step-in > * { margin: 0 }
 
@@ -62,10 +64,28 @@
 .branches li:first-child::after { top: 50% }
 .branches li:last-child::after { bottom: 50% }
 
-.piece { display: grid; grid-template-columns: 4.2rem 4.2rem; align-items: center; animation: unfold 0.3s ease-out backwards }
+.piece { position: relative; display: grid; grid-template-columns: 4.2rem 4.2rem; align-items: center; animation: unfold 0.3s ease-out backwards }
 .branches li li .piece { animation-delay: 0.1s }
 .branches li li li .piece { animation-delay: 0.2s }
 .slot { display: grid; justify-items: center; gap: 0.1rem; color: var(--muted-foreground); font-size: 0.7rem }
+
+.piece > button {
+  position: absolute;
+  top: -0.2rem;
+  left: 3.6rem;
+  display: grid;
+  place-items: center;
+  width: 1.5rem;
+  height: 1.5rem;
+  border: 1px solid var(--rule);
+  border-radius: 50%;
+  background: var(--card);
+  color: var(--primary-text);
+}
+
+.piece > button:hover { background: var(--primary); color: var(--primary-foreground) }
+.piece > button svg { width: 0.85rem; height: 0.85rem }
+.matched :global(.tile) { border-color: var(--primary); background: var(--wash) }
 
 @keyframes unfold { from { opacity: 0; translate: -1rem 0 } }
 

@@ -3,6 +3,7 @@ import icons { Icon }
 import ./address
 import ./atlas { Piece }
 import ./characters { Entry }
+import ./desk
 import ./library
 import ./places { Slot, place_of }
 import ./steps { Depth, Swaps }
@@ -15,6 +16,9 @@ task follow_the_reader {
 
   steps.extend_trail(edit @trail, address.focus)
 }
+
+// The pieces that answer the pins, if the character in view is a candidate.
+live matched = desk.candidates.first_where(found => found.glyph == address.focus)?.pieces else []
 
 pub view Explorer() {
   <div class="explorer">
@@ -67,6 +71,15 @@ view Portrait(entry: Entry) {
         }
       </p>
     }
+    <div class="actions">
+      <button
+        class="primary"
+        aria-label="Pin {entry.glyph} anywhere"
+        on.click={desk.pin(entry.glyph)}
+      >
+        <Icon name={icons.pin}/>"Pin this shape"
+      </button>
+    </div>
   </section>
 }
 
@@ -92,15 +105,30 @@ view Parts(holder: Piece) {
   <ul>
     for slot in shape.layout.slots {
       glyph = shape.part_in(slot) else continue
-      <li>
-        <div class="piece">
-          <span class="slot"><PlaceIcon place={place_of([slot])}/>{slot.label}</span>
-          <Tile glyph={glyph}/>
-        </div>
-        <Parts holder={Piece { glyph, route: copy holder.route + [slot] }}/>
-      </li>
+      piece = Piece { glyph, route: copy holder.route + [slot] }
+      <li><Branch piece={piece} slot={slot}/><Parts holder={piece}/></li>
     }
   </ul>
+}
+
+view Branch(piece: Piece, slot: Slot) {
+  live place = place_of(piece.route)
+  live pin_label = "Pin {piece.glyph} {@place.phrase}"
+
+  <div class="piece" class.matched={@matched.has(piece)}>
+    <span class="slot"><PlaceIcon place={place_of([slot])}/>{slot.label}</span>
+    <Tile glyph={piece.glyph}>
+      if @matched.has(piece) { <Mark><Icon name={icons.check}/></Mark> }
+    </Tile>
+    <button
+      class="plain"
+      aria-label={@pin_label}
+      data-tip={@pin_label}
+      on.click={desk.pin(piece.glyph, place: @place)}
+    >
+      <Icon name={icons.pin}/>
+    </button>
+  </div>
 }
 
 view StepOut(glyph: Char) {

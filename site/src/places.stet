@@ -1,5 +1,6 @@
 // How a character's square is divided among its parts, and what "on the left" means for a part
 // that lies several levels down.
+import json { Json }
 
 // The share of one direction that a slot takes up. `start` is the left or the top.
 pub type Span = all | start | center | end
@@ -62,6 +63,8 @@ pub table Place | label: Str | phrase: Str {
   inside        | "Inside"   | "inside"
 }
 
+pub Place is Json
+
 // A route lists the slots to go through, from the whole character down to one of its pieces.
 pub type Route = List<Slot>
 
@@ -87,12 +90,16 @@ pub proof fn opposite_places_exclude_each_other(route: [Slot]) {
   claim not (is_at(route, :outside) and is_at(route, :inside))
 }
 
-// The narrowest single answer to "where is it?", for pinning a piece where it's seen.
+// One answer to "where is it?", for pinning a piece where it's seen. If the piece's own slot is
+// also true of the whole character, that's the one that a reader expects.
 pub fn place_of(route: [Slot]) -> Place {
   claim is_at(route, result)
 
   likeliest_first = [Place.outside, :inside, :left, :right, :top, :bottom, :middle]
-  likeliest_first.first_where(place => is_at(route, place)) else :anywhere
+  true_ones = likeliest_first.filter(place => is_at(route, place))
+  true_ones.first_where(place => is_at(route.last_items(1), place))
+    else true_ones.first()
+    else :anywhere
 }
 
 // Two pieces share ink if they're the same piece, or one is inside the other.

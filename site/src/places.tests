@@ -25,6 +25,7 @@ test "a frame is outside, unless something else wraps it" {
 test "a piece is pinned by its most telling place" {
   expect place_of([:cradle]) == :outside
   expect place_of([:bottom, :right]) == :right
+  expect place_of([:covered, :left]) == :left and place_of([:right, :left]) == :middle
   expect place_of([:over]) == :anywhere
 }
 

@@ -1,8 +1,10 @@
 // Finds the characters that have all of the parts that a reader has pinned.
+import json { Json }
 import ./atlas { Atlas, Piece }
 import ./places { Place, is_at, overlap }
 
 pub data Pin { glyph: Char, place: Place = :anywhere, takes_variants: Bool = true }
+pub Pin is Json
 
 // A character that matches, and the piece of it that answers each pin, in the pins' order.
 pub data Match { key glyph: Char, pieces: List<Piece> }
@@ -42,9 +44,10 @@ pub fn search(atlas: Atlas, pins: [Pin]) -> List<Match> {
 
 // The parts that would still leave a candidate, with those that leave the most first.
 pub fn next_parts(atlas: Atlas, pins: [Pin]) -> List<NextPart> {
+  linked = atlas.shapes.keys().filter(glyph => atlas.shapes[glyph].variant_of is not none)
   var remaining = Map<Char, Int>()
   for found in search(atlas, pins) {
-    for glyph in shapes_in(atlas, found.glyph) {
+    for glyph in shapes_in(atlas, found.glyph, linked) {
       if match_of(atlas, pins + [Pin { glyph }], found.glyph) is not none {
         remaining.get_or_insert(glyph, 0) += 1
       }
@@ -56,9 +59,17 @@ pub fn next_parts(atlas: Atlas, pins: [Pin]) -> List<NextPart> {
     .sorted_by(it => -it.remaining)
 }
 
-// Every glyph that a pin could have and match something in this character.
-fn shapes_in(atlas: Atlas, whole: Char) -> Set<Char> {
-  Set.of(atlas.pieces_of(whole).flat_map(piece => [piece.glyph] + atlas.variants_of(piece.glyph)))
+// Every glyph that a pin could have and match something in this character. `linked` lists the
+// shapes that name a variant, which saves going through the whole set for each piece.
+fn shapes_in(atlas: Atlas, whole: Char, linked: [Char]) -> Set<Char> {
+  var glyphs = Set<Char>()
+  for piece in atlas.pieces_of(whole) {
+    glyphs.add(piece.glyph)
+    if atlas.shapes[piece.glyph].variant_of is some(base) { glyphs.add(base) }
+    for form in linked.filter(other => atlas.are_linked(other, piece.glyph)) { glyphs.add(form) }
+  }
+
+  glyphs
 }
 
 pub fn fits(atlas: Atlas, pin: Pin, piece: Piece) -> Bool {

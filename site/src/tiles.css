@@ -37,5 +37,7 @@
   line-height: 1.15rem;
 }
 
+.mark :global(svg) { display: block; width: 0.65rem; height: 1.15rem; stroke-width: 4 }
+
 .place { flex: none; width: 1rem; height: 1rem }
 .caution { font-style: italic }

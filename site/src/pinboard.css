@@ -1,0 +1,58 @@
+.pinboard { outline: none }
+header { display: flex; align-items: center; justify-content: space-between; gap: 0.5rem; min-height: 2rem }
+
+.pins { display: grid; gap: 0.4rem; padding: 0; list-style: none }
+
+.pins li {
+  display: grid;
+  grid-template-columns: auto minmax(0, 1fr) auto;
+  align-items: center;
+  gap: 0 0.6rem;
+  margin: 0;
+  padding: 0.2rem 0.3rem 0.4rem 0.6rem;
+  border-radius: var(--radius);
+  background: var(--wash);
+}
+
+.pinned { grid-row: span 2; color: var(--primary-text); font-size: 2.4rem; line-height: 1; text-decoration: none }
+.phrase { margin: 0; font-size: 0.9rem; overflow-wrap: anywhere }
+.places, .pins label { grid-column: 2 / -1 }
+.pins label { margin-top: 0.25rem; font-weight: 400 }
+
+.places { display: flex; gap: 1px }
+.places button { display: grid; flex: 0 1 2rem; place-items: center; height: 1.75rem; border-radius: 5px; color: var(--muted-foreground) }
+.places button:hover { background: var(--card) }
+.places button[aria-pressed="true"] { background: var(--primary); color: var(--primary-foreground) }
+
+.count { font: 600 1.15rem var(--font-heading) }
+.candidates { max-height: 17rem; padding-top: 2px; overflow-y: auto }
+
+.next-parts {
+  display: grid;
+  grid-template-columns: repeat(auto-fill, minmax(2.5rem, 1fr));
+  gap: 2px;
+  max-height: 17rem;
+  padding: 0;
+  overflow-y: auto;
+  list-style: none;
+}
+
+.next-parts li { margin: 0 }
+.next-parts button { display: grid; justify-items: center; gap: 0; width: 100%; padding: 0.2rem 0; border-radius: 6px; background: var(--background) }
+.next-parts button:hover { background: var(--wash); color: var(--primary-text) }
+.next-parts .kanji { font-size: 1.6rem; line-height: 1.15 }
+.next-parts small { color: var(--muted-foreground); font-size: 0.65rem; line-height: 1.1 }
+
+.summary { display: none }
+
+@media (max-width: 62rem) {
+  .summary {
+    position: sticky;
+    bottom: 0.75rem;
+    display: flex;
+    gap: 0.75rem;
+    margin: 0.75rem auto 0;
+    border-radius: 2rem;
+    box-shadow: 0 4px 16px rgb(0 0 0 / 0.3);
+  }
+}

@@ -1,0 +1,145 @@
+// The pins, the candidates that they leave, and the parts that could narrow those further.
+import icons { Icon }
+import ./address
+import ./desk
+import ./library
+import ./places { Place }
+import ./search { Pin, next_parts, search }
+import ./tiles { Glyph, PlaceIcon, ShapeCaution, Tile }
+
+pub view Pinboard() {
+  <section class="panel pinboard" id="pinboard" tabindex="-1" aria-label="Pins and candidates">
+    <header>
+      <h2><Icon name={icons.pin}/>"Pieces you recognize"</h2>
+      if not desk.pins.is_empty() {
+        <button class="ghost small" on.click={desk.clear_pins()}>"Clear pins"</button>
+      }
+    </header>
+    if desk.pins.is_empty() {
+      <p class="hint">
+        "Pin any shape that you can make out, here or while you explore. If you see two of it, pin it twice."
+      </p>
+    } else {
+      <ol class="pins">
+        for index, pin in desk.pins key index {
+          <PinRow index={index} pin={pin}/>
+        }
+      </ol>
+      <Candidates/>
+    }
+    <NextParts/>
+  </section>
+}
+
+view PinRow(index: Int, pin: Pin) {
+  live variants = library.set.atlas.variants_of(pin.glyph).map(other => "{other}").join(" ")
+  live title = "Pin {index + 1}"
+
+  <li>
+    <a class="pinned" href={address.link_to(pin.glyph)} aria-label="Explore {pin.glyph}">
+      <Glyph glyph={pin.glyph} class="kanji"/>
+    </a>
+    <p class="phrase">
+      <b>{library.set.entry(pin.glyph)?.name() else "no longer in the set"}</b>
+      " {pin.place.phrase}"
+    </p>
+    <button
+      class="ghost icon small"
+      aria-label="{@title}: take out"
+      on.click={desk.unpin(index, pin)}
+    >
+      <Icon name={icons.x}/>
+    </button>
+    <div class="places" role="group" aria-label="{@title}: position">
+      for place in Place.all {
+        <button
+          class="plain"
+          aria-label="{@title}: {place.label}"
+          aria-pressed={place == pin.place}
+          data-tip={place.label}
+          on.click={desk.adjust(index, pin, place, pin.takes_variants)}
+        >
+          <PlaceIcon place={place}/>
+        </button>
+      }
+    </div>
+    if not @variants.is_empty() {
+      <label class="hint">
+        <input
+          type="checkbox"
+          checked={pin.takes_variants}
+          on.change={desk.adjust(index, pin, pin.place, checked)}
+        />
+        <span>"Also match its linked form "<span lang="ja">{@variants}</span></span>
+      </label>
+    }
+  </li>
+}
+
+pub fn candidate_count() -> Text { desk.candidates.size.with_noun("candidate", "candidates") }
+
+view Candidates() {
+  <p class="count" role="status">{candidate_count()}</p>
+  if desk.candidates.is_empty() {
+    <NoCandidates/>
+  } else {
+    <ul class="tiles candidates">
+      for found in desk.candidates {
+        <li><Tile glyph={found.glyph}/></li>
+      }
+    </ul>
+    if desk.candidates.size > 1 { <ShapeCaution/> }
+  }
+}
+
+view NoCandidates() {
+  live loosened = desk.pins.map(pin => Pin { ..pin, place: :anywhere })
+  live elsewhere = search(library.set.atlas, @loosened).size
+
+  if @elsewhere > 0 {
+    <p class="hint">"Nothing has these pieces in those positions."</p>
+    <button on.click={desk.forget_places()}>"Allow any position ({@elsewhere})"</button>
+  } else {
+    <p class="hint">
+      "Nothing in this set has a separate piece for every pin. Take one out, or try a shape that looks like it."
+    </p>
+  }
+}
+
+view NextParts() {
+  // Before anything is pinned, a character that's in no other would only lead to itself.
+  live parts = next_parts(library.set.atlas, desk.pins)
+    .filter(part => { part.remaining > 1 or not desk.pins.is_empty() })
+
+  if @parts.is_empty() or desk.candidates.size == 1 { return }
+  <h3>
+    if desk.pins.is_empty() { "Common pieces first" } else { "What else can you see?" }
+  </h3>
+  <ul class="next-parts">
+    for part in @parts {
+      name = library.set.entry(part.glyph)?.name() else ""
+      <li>
+        <button
+          class="plain"
+          aria-label="Pin {part.glyph}"
+          data-tip={name}
+          on.click={desk.pin(part.glyph)}
+        >
+          <Glyph glyph={part.glyph} class="kanji"/>
+          <small>"{part.remaining}"</small>
+        </button>
+      </li>
+    }
+  </ul>
+  <p class="hint">"Each number is how many candidates that piece would leave."</p>
+}
+
+// On a narrow screen the board is far below the explorer, so this shows what a pin has done.
+pub view PinSummary() {
+  if desk.pins.is_empty() { return }
+  <button class="primary summary" on.click={Window.scroll_to("pinboard")}>
+    <Icon name={icons.pin}/>
+    <span lang="ja">{desk.pins.map(pin => "{pin.glyph}").join(" ")}</span>
+    <span>{candidate_count()}</span>
+  </button>
+}

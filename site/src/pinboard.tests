@@ -1,0 +1,70 @@
+import test_tabs { css, open_tab }
+import ./reader { FullFonts, glyphs_in }
+import ./spare_font/install { Fonts }
+
+with test_tabs, Fonts = FullFonts {}
+
+test "two trees find only characters with two, and three find the forest" {
+  tab = open_tab("/")
+  tab.click("Pin 木")
+  expect glyphs_in(tab, ".candidates").contains("休")
+  tab.click("Pin 木")
+  expect glyphs_in(tab, ".candidates") == "林森麻禁魔摩歴暦梨磨"
+  expect tab.texts(css(".count")) == ["10 candidates"] and tab.count(css(".pinboard .caution")) == 1
+  expect tab.texts(css(".next-parts small")).first_items(2) == ["4", "2"]
+  expect glyphs_in(tab, ".next-parts").starts_with("广厂")
+  tab.click("Pin 木")
+  expect glyphs_in(tab, ".candidates") == "森" and tab.texts(css(".count")) == ["1 candidate"]
+  tab.click("Pin 3: take out")
+  expect tab.texts(css(".count")) == ["10 candidates"]
+}
+
+test "a position narrows the candidates, and a dead end offers a way out" {
+  tab = open_tab("/?at=寺")
+  tab.click("Pin 寺 anywhere")
+  expect glyphs_in(tab, ".candidates") == "寺時侍持待等特詩"
+  tab.click("Pin 1: Bottom")
+  expect glyphs_in(tab, ".candidates") == "等"
+    and tab.texts(css(".phrase")) == ["temple at the bottom"]
+  tab.click("Pin 1: Left")
+  expect tab.texts(css(".count")) == ["0 candidates"]
+  tab.click("Allow any position (8)")
+  expect tab.texts(css(".phrase")) == ["temple anywhere"]
+}
+
+test "a piece is pinned where it's seen, and a candidate shows which pieces matched" {
+  tab = open_tab("/")
+  tab.click("Pin 木 on the left")
+  tab.click("Pin 木 on the right")
+  tab.click("Pin 鬼")
+  expect glyphs_in(tab, ".candidates") == "魔"
+  tab.click(css(".candidates a"))
+  expect glyphs_in(tab, ".matched") == "木木鬼"
+}
+
+test "a variant form matches through its link, until that's turned off" {
+  tab = open_tab("/?at=火")
+  tab.click("Pin 火 anywhere")
+  tab.click("Pin 1: Bottom")
+  expect glyphs_in(tab, ".candidates") == "炎灰焦魚淡点黒照談鯨"
+  tab.click("Also match its linked form 灬")
+  expect glyphs_in(tab, ".candidates") == "炎灰淡談"
+}
+
+test "pins outlast a reload, and a seventh is turned away" {
+  tab = open_tab("/")
+  for _ in 0..7 { tab.click("Pin 林 anywhere") }
+  expect tab.is_visible("There's room for 6 pins. Take one out first.")
+  tab.reload()
+  expect tab.count(css(".pins li")) == 6 and tab.texts(css(".count")) == ["0 candidates"]
+  tab.click("Clear pins")
+  expect tab.count(css(".pins li")) == 0 and tab.is_visible("Common pieces first")
+}
+
+test "two tabs share the pins" {
+  (first, second) = (open_tab("/"), open_tab("/"))
+  first.click("Pin 木")
+  second.click("Pin 目")
+  first.click("Pin 心")
+  expect glyphs_in(second, ".pins") == "木目心" and glyphs_in(second, ".candidates") == "想"
+}
