@@ -22,7 +22,12 @@ main { padding-bottom: 3rem }
   rotate: -4deg;
 }
 
-search { display: grid; flex: 1 1 16rem; max-width: 26rem; margin-left: auto }
+nav { display: flex; gap: 0.25rem }
+nav a { display: flex; align-items: center; gap: 0.35rem; padding: 0.4rem 0.6rem; border-bottom: 2px solid transparent; color: var(--muted-foreground); text-decoration: none; white-space: nowrap }
+nav a:hover, nav a[aria-current] { color: var(--foreground) }
+nav a[aria-current] { border-color: var(--primary) }
+
+search { display: grid; flex: 1 1 16rem; max-width: 24rem; margin-left: auto }
 search :global(input) { width: 100%; background: var(--card) }
 
 .workbench { display: grid; grid-template-columns: minmax(0, 1fr) 24rem; align-items: start; gap: 1rem }

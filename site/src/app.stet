@@ -1,10 +1,13 @@
 import site
 import widgets/toasts
 import widgets/tooltips
+import ./address { Screen }
+import ./desk
 import ./explorer { Explorer }
 import ./lookup_field { LookupField }
 import ./pinboard { PinSummary, Pinboard }
 import ./spare_font/install { BrowserFonts, Fonts }
+import ./study { StudyList }
 import ./tiles { Glyph }
 
 with Fonts = BrowserFonts {}
@@ -17,14 +20,39 @@ view Page() {
       <Glyph glyph={'字'} class="seal" aria-hidden="true"/>
       "Characters Inside Characters"
     </a>
+    <Screens/>
     <search><LookupField/></search>
   </header>
   <main>
-    <div class="workbench">
-      <div><Explorer/><PinSummary/></div>
-      <aside><Pinboard/></aside>
-    </div>
+    match address.screen {
+      :explore => <Workbench/>
+      :study => <StudyList/>
+    }
   </main>
   <toasts.ToastList/>
   <tooltips.Tooltips/>
+}
+
+view Screens() {
+  <nav aria-label="Screens">
+    for screen in Screen.all {
+      <a
+        href={address.screen_link(screen, address.focus)}
+        aria-current={if screen == address.screen { "page" }}
+        aria-label={screen.label}
+      >
+        {screen.label}
+        if screen == :study and desk.study_count > 0 {
+          <span class="badge">"{desk.study_count}"</span>
+        }
+      </a>
+    }
+  </nav>
+}
+
+view Workbench() {
+  <div class="workbench">
+    <div><Explorer/><PinSummary/></div>
+    <aside><Pinboard/></aside>
+  </div>
 }

@@ -9,6 +9,9 @@ import ./search { Pin, search }
 live saved = storage.slot("notebook", Notebook())
 
 pub live pins = @saved.value.pins
+pub live parts = @saved.value.parts
+pub live kept = @saved.value.kept
+pub live study_count = @parts.size + @kept.size
 pub live candidates = if @pins.is_empty() { [] } else { search(library.set.atlas, @pins) }
 
 pub fn pin(glyph: Char, place: Place = :anywhere) {
@@ -26,3 +29,29 @@ pub fn unpin(index: Int, seen: Pin) { @saved.change(it => it.unpin(index, seen))
 pub fn clear_pins() { @saved.change(it => it.clear_pins()) }
 
 pub fn forget_places() { @saved.change(it => it.forget_places()) }
+
+// The pins are noted with the character only if they really lead to it.
+pub fn keep(glyph: Char) {
+  clues = if @candidates.any(found => found.glyph == glyph) { copy @pins } else { [] }
+  @saved.change(it => it.keep(glyph, clues))
+}
+
+pub action drop_kept(glyph: Char) {
+  overlap if running
+
+  clues = copy (@kept.get(glyph) else return)
+  @saved.change(it => it.drop_kept(glyph))
+  if await offer_undo(glyph) { @saved.change(it => it.keep(glyph, clues)) }
+}
+
+pub action drop_part(glyph: Char) {
+  overlap if running
+
+  place = copy (@parts.get(glyph) else return)
+  @saved.change(it => it.drop_part(glyph))
+  if await offer_undo(glyph) { @saved.change(it => it.restore_part(glyph, place)) }
+}
+
+fn offer_undo(glyph: Char) -> Bool {
+  await toasts.show_with_button("{glyph} is off your study list.", "Undo")
+}

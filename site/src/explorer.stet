@@ -72,15 +72,21 @@ view Portrait(entry: Entry) {
       </p>
     }
     <div class="actions">
-      <button
-        class="primary"
-        aria-label="Pin {entry.glyph} anywhere"
-        on.click={desk.pin(entry.glyph)}
-      >
+      <button class="primary" on.click={desk.pin(entry.glyph)}>
         <Icon name={icons.pin}/>"Pin this shape"
       </button>
+      if not entry.shape.is_only_a_part { <KeepButton glyph={entry.glyph}/> }
     </div>
   </section>
+}
+
+view KeepButton(glyph: Char) {
+  live is_kept = desk.kept.has(glyph)
+
+  <button on.click={if @is_kept { desk.drop_kept(glyph) } else { desk.keep(glyph) }}>
+    <Icon name={if @is_kept { icons.bookmark_check } else { icons.bookmark }}/>
+    if @is_kept { "Kept for study" } else { "Keep for study" }
+  </button>
 }
 
 view StepIn(entry: Entry) {

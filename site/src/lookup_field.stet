@@ -1,4 +1,3 @@
-import router
 import widgets/combobox
 import ./address
 import ./library
@@ -19,7 +18,7 @@ pub view LookupField() {
     on.input={@typed = value}
     on.pick={
       @typed = ""
-      router.push(address.link_to(value.glyph))
+      address.explore(value.glyph)
     }
   >
     view row(entry) {

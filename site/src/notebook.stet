@@ -1,4 +1,4 @@
-// What a reader has pinned.
+// What a reader has pinned, and the study list that grows from it.
 import json { Json }
 import ./places { Place }
 import ./search { Pin }
@@ -6,7 +6,12 @@ import ./search { Pin }
 // With more, a search could be slow, and three or four nearly always leave just one candidate.
 pub const max_pins = 6
 
-pub type Notebook { pub readonly pins: List<Pin> = [] }
+// `parts` has where each was last pinned, and `kept` has the pins that found each character.
+pub type Notebook {
+  pub readonly pins: List<Pin> = [],
+  pub readonly parts: Map<Char, Place> = Map(),
+  pub readonly kept: Map<Char, List<Pin>> = Map(),
+}
   claim @pins.size <= max_pins
 
 pub Notebook is Json
@@ -17,26 +22,56 @@ pub fn Notebook.new() -> Notebook { Notebook {} }
 pub fn Notebook.pin(edit self, pin: Pin) -> Bool {
   claim result == (old @pins.size < max_pins)
   claim if result { @pins == old @pins + [pin] } else { identical(self, old self) }
+  claim if result { @parts.get(pin.glyph) == pin.place }
+  claim loses_no_study(old self, self)
 
   if @pins.size == max_pins { return false }
   @pins.push(pin)
+  @parts[pin.glyph] = pin.place
   true
 }
 
 // Another tab may have moved the pins since they were drawn, so this and `unpin` are told which pin
 // the reader saw, and leave any other alone.
 pub fn Notebook.adjust(edit self, index: Int, seen: Pin, place: Place, takes_variants: Bool) {
-  if @pins.get(index) == seen {
-    @pins[index] = Pin { glyph: seen.glyph, place, takes_variants }
-  }
+  claim loses_no_study(old self, self)
+
+  if @pins.get(index) != seen { return }
+  @pins[index] = Pin { glyph: seen.glyph, place, takes_variants }
+  @parts[seen.glyph] = place
 }
 
 pub fn Notebook.unpin(edit self, index: Int, seen: Pin) {
+  claim loses_no_study(old self, self)
+
   if @pins.get(index) == seen { _ = @pins.remove(index) }
 }
 
-pub fn Notebook.clear_pins(edit self) { @pins.clear() }
+pub fn Notebook.clear_pins(edit self) {
+  claim @pins.is_empty() and loses_no_study(old self, self)
+
+  @pins.clear()
+}
 
 pub fn Notebook.forget_places(edit self) {
+  claim loses_no_study(old self, self)
+
   @pins = @pins.map(pin => Pin { ..pin, place: :anywhere })
+}
+
+// This and `keep` leave what's there already, so a late Undo can't replace something newer.
+pub fn Notebook.restore_part(edit self, glyph: Char, place: Place) {
+  if not @parts.has(glyph) { @parts[glyph] = place }
+}
+
+pub fn Notebook.keep(edit self, glyph: Char, clues: [Pin]) {
+  if not @kept.has(glyph) { @kept[glyph] = clues.list() }
+}
+
+pub fn Notebook.drop_part(edit self, glyph: Char) { @parts.retain((other, _) => other != glyph) }
+
+pub fn Notebook.drop_kept(edit self, glyph: Char) { @kept.retain((other, _) => other != glyph) }
+
+spec fn loses_no_study(before: Notebook, after: Notebook) -> Bool {
+  after.kept == before.kept and (every glyph, _ in before.parts { after.parts.has(glyph) })
 }

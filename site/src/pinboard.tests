@@ -21,7 +21,7 @@ test "two trees find only characters with two, and three find the forest" {
 
 test "a position narrows the candidates, and a dead end offers a way out" {
   tab = open_tab("/?at=寺")
-  tab.click("Pin 寺 anywhere")
+  tab.click("Pin this shape")
   expect glyphs_in(tab, ".candidates") == "寺時侍持待等特詩"
   tab.click("Pin 1: Bottom")
   expect glyphs_in(tab, ".candidates") == "等"
@@ -44,7 +44,7 @@ test "a piece is pinned where it's seen, and a candidate shows which pieces matc
 
 test "a variant form matches through its link, until that's turned off" {
   tab = open_tab("/?at=火")
-  tab.click("Pin 火 anywhere")
+  tab.click("Pin this shape")
   tab.click("Pin 1: Bottom")
   expect glyphs_in(tab, ".candidates") == "炎灰焦魚淡点黒照談鯨"
   tab.click("Also match its linked form 灬")
@@ -53,7 +53,7 @@ test "a variant form matches through its link, until that's turned off" {
 
 test "pins outlast a reload, and a seventh is turned away" {
   tab = open_tab("/")
-  for _ in 0..7 { tab.click("Pin 林 anywhere") }
+  for _ in 0..7 { tab.click("Pin this shape") }
   expect tab.is_visible("There's room for 6 pins. Take one out first.")
   tab.reload()
   expect tab.count(css(".pins li")) == 6 and tab.texts(css(".count")) == ["0 candidates"]

@@ -1,0 +1,68 @@
+import test_tabs { css, open_tab }
+import ./reader { FullFonts, glyphs_in }
+import ./spare_font/install { Fonts }
+
+with test_tabs, Fonts = FullFonts {}
+
+test "an empty list says how to fill it" {
+  tab = open_tab("/?screen=study")
+  expect tab.count(css(".cards li")) == 0
+  expect tab.is_visible("Each part that you pin lands here, and stays after you clear the pins.")
+}
+
+test "pins build the list, once each, and it outlasts them and a reload" {
+  tab = open_tab("/")
+  tab.click("Pin 木 on the left")
+  tab.click("Pin 木 on the right")
+  tab.click("Pin 鬼")
+  tab.click("Pin 3: Bottom")
+  tab.click(css(".candidates a"))
+  tab.click("Keep for study")
+  tab.click("Clear pins")
+  tab.click("Study list")
+  tab.reload()
+  expect tab.texts(css("nav .badge")) == ["3"]
+  expect glyphs_in(tab, ".kept") == "魔" and glyphs_in(tab, ".parts") == "鬼木"
+  expect tab.texts(css(".clues"))
+    == ["Found from 木 on the left, 木 on the right, 鬼 at the bottom"]
+  tab.click("Pin 鬼 at the bottom")
+  expect tab.texts(css("h1")) == ["鬼"] and glyphs_in(tab, ".candidates") == "魔"
+}
+
+test "pins that don't lead to a character aren't said to have found it" {
+  tab = open_tab("/")
+  tab.click("Pin 口")
+  tab.click("Keep for study")
+  tab.click("Study list")
+  expect glyphs_in(tab, ".kept") == "林" and tab.count(css(".clues")) == 0
+}
+
+test "a removal can be undone, and touches only its own card" {
+  tab = open_tab("/")
+  tab.click("Pin this shape")
+  tab.click("Keep for study")
+  tab.click("Study list")
+  tab.click("Remove the character 林")
+  expect glyphs_in(tab, ".kept") == "" and glyphs_in(tab, ".parts") == "林"
+  tab.click("Undo")
+  expect tab.texts(css(".clues")) == ["Found from 林"]
+  tab.click("Remove the part 林")
+  expect glyphs_in(tab, ".kept") == "林" and glyphs_in(tab, ".parts") == ""
+  tab.click("Undo")
+  expect glyphs_in(tab, ".parts") == "林"
+}
+
+test "covered answers are shown one at a time, and can be covered again" {
+  tab = open_tab("/")
+  tab.click("Pin 口")
+  tab.click("Keep for study")
+  tab.click("Study list")
+  tab.click("Cover the answers")
+  expect tab.count(css(".name")) == 0
+  tab.click("Show 林")
+  expect tab.texts(css(".name")) == ["woods"]
+  tab.click("Cover the answers")
+  expect tab.texts(css(".name")) == ["woods", "mouth"]
+  tab.click("Cover the answers")
+  expect tab.count(css(".name")) == 0
+}
