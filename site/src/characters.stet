@@ -1,5 +1,5 @@
 // The editable set: an Atlas of shapes, and beside it what each character means.
-import ./atlas { Atlas, Flaw, Shape }
+import ./atlas { Atlas, Flaw, Shape, take_apart }
 
 // A set is saved with one entry to a line and bars between the fields, so no field may hold either.
 pub type Words = Text where not it.has('|') and not it.has('\n')
@@ -32,6 +32,34 @@ pub fn Characters.entry(self, glyph: Char) -> Entry? {
 
 pub fn Characters.entries(self) -> List<Entry> {
   @atlas.shapes.keys().filter_map(glyph => @entry(glyph))
+}
+
+// Adds the entry, or replaces the one that has its glyph. If it's refused, nothing changes.
+pub fn Characters.save(edit self, entry: Entry) fails Flaw {
+  claim if fails { identical(self, old self) } else { @entry(entry.glyph) == entry }
+  claim every other: Char { other == entry.glyph or @entry(other) == old @entry(other) }
+
+  var shapes = copy @atlas.shapes
+  shapes[entry.glyph] = entry.shape
+
+  // Any new loop goes through this entry, so trying it first puts the blame in the right place.
+  _ = take_apart(shapes, entry.glyph)
+  @atlas = Atlas.of(shapes)
+  @glosses[entry.glyph] = entry.gloss
+}
+
+pub fn Characters.remove(edit self, glyph: Char) fails Flaw | Refusal {
+  claim if fails { identical(self, old self) } else { not @has(glyph) }
+  claim every other: Char { other == glyph or @entry(other) == old @entry(other) }
+
+  var shapes = copy @atlas.shapes
+  shapes.retain((other, _) => other != glyph)
+  for other, shape in shapes {
+    if shape.parts.has(glyph) or shape.variant_of == glyph { fail Refusal.still_used(glyph, other) }
+  }
+
+  @atlas = Atlas.of(shapes)
+  @glosses.retain((other, _) => other != glyph)
 }
 
 // A nickname is put in quotes, so that it isn't taken for a meaning.

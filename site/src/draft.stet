@@ -1,0 +1,82 @@
+// An entry as it's being typed, and what to tell the reader when a change to the set is refused.
+import unicode
+import ./atlas { Flaw, Shape, max_pieces }
+import ./characters { Entry, Gloss, Refusal, Words }
+import ./places { Layout }
+import ./set_file { read_glyph }
+
+// `parts` has room for the layout with the most slots, and those that it doesn't use are ignored.
+pub data EntryDraft {
+  glyph: Text = "",
+  meaning: Text = "",
+  readings: Text = "",
+  note: Text = "",
+  layout: Layout = :beside,
+  parts: List<Text> = ["", "", ""],
+  variant_of: Text = "",
+  is_only_a_part: Bool = false,
+}
+
+claim every layout: Layout { layout.slots.size <= 3 }
+
+// A sentence for the reader.
+pub data Problem { message: Text }
+
+pub fn EntryDraft.of(entry: Entry) -> EntryDraft {
+  EntryDraft {
+    glyph: "{entry.glyph}",
+    meaning: entry.gloss.meaning,
+    readings: entry.gloss.readings,
+    note: entry.gloss.note,
+    layout: entry.shape.layout,
+    parts: List.filled_by(3, at => entry.shape.parts.get(at).map(part => "{part}") else ""),
+    variant_of: entry.shape.variant_of.map(other => "{other}") else "",
+    is_only_a_part: entry.shape.is_only_a_part,
+  }
+}
+
+pub fn EntryDraft.entry(self) -> Entry fails Problem {
+  glyph = read_glyph(@glyph) else fail Problem { message: "Type or paste one Japanese character." }
+  var parts = List<Char>()
+  for at, slot in @layout.slots {
+    message = "Choose one character for the {slot.label} part."
+    parts.push(read_glyph(@parts[at]) else fail Problem { message })
+  }
+
+  variant_of = read_glyph(@variant_of)
+  if variant_of is none and not unicode.trim(@variant_of).is_empty() {
+    fail Problem { message: "Choose one character that it's a variant of, or leave that empty." }
+  }
+
+  Entry {
+    glyph,
+    shape: Shape { layout: @layout, parts, variant_of, is_only_a_part: @is_only_a_part },
+    gloss: Gloss { meaning: words(@meaning), readings: words(@readings), note: words(@note) },
+  }
+}
+
+fn words(typed: Str) -> Words {
+  Words.of(unicode.trim(typed)) else fail Problem { message: "The words can't have a | in them." }
+}
+
+pub fn explain_flaw(flaw: Flaw) -> Problem {
+  message: Text = match flaw {
+    :unknown_part(glyph, part) => "{glyph} needs {part}, which isn't in the set. Add that first."
+    :unknown_variant(glyph, other) =>
+      "{glyph} is linked to {other}, which isn't in the set. Add that first."
+    :variant_of_itself(glyph) => "{glyph} can't be a variant of itself."
+    :inside_itself(glyph) => "{glyph} would be inside itself."
+    :too_many_pieces(glyph) => "{glyph} would have more than {max_pieces} pieces."
+  }
+
+  Problem { message }
+}
+
+pub fn explain_refusal(refusal: Refusal) -> Problem {
+  message: Text = match refusal {
+    :listed_twice(glyph) => "{glyph} is in the set already."
+    :still_used(glyph, by) => "{glyph} can't be deleted while {by} uses it."
+  }
+
+  Problem { message }
+}
