@@ -8,6 +8,7 @@ const first_glyph = '林'
 pub table Screen | label: Str {
   explore        | "Explore"
   study          | "Study list"
+  set            | "Edit the set"
 }
 
 pub live screen = Screen.from_name(router.query("screen") else "") else :explore

@@ -3,9 +3,12 @@ import widgets/toasts
 import widgets/tooltips
 import ./address { Screen }
 import ./desk
+import ./entry_form { EntryDialog }
 import ./explorer { Explorer }
+import ./library
 import ./lookup_field { LookupField }
 import ./pinboard { PinSummary, Pinboard }
+import ./set_screen { SetScreen }
 import ./spare_font/install { BrowserFonts, Fonts }
 import ./study { StudyList }
 import ./tiles { Glyph }
@@ -24,11 +27,16 @@ view Page() {
     <search><LookupField/></search>
   </header>
   <main>
+    if library.is_unreadable {
+      <p class="alert warning">"Your saved set couldn't be read, so this is the starter set."</p>
+    }
     match address.screen {
       :explore => <Workbench/>
       :study => <StudyList/>
+      :set => <SetScreen/>
     }
   </main>
+  <EntryDialog/>
   <toasts.ToastList/>
   <tooltips.Tooltips/>
 }

@@ -10,6 +10,7 @@
 
 .trail { display: flex; flex-wrap: wrap; align-items: center; gap: 0.15rem; margin-bottom: -0.4rem }
 .trail .hint { margin-right: 0.4rem }
+.trail button { margin-left: auto; color: var(--muted-foreground) }
 .trail a { padding: 0 0.3rem; border-radius: 6px; color: inherit; font-size: 1.3rem; text-decoration: none }
 .trail a:hover, .trail a[aria-current] { background: var(--wash); color: var(--primary-text) }
 

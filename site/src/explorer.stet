@@ -4,6 +4,7 @@ import ./address
 import ./atlas { Piece }
 import ./characters { Entry }
 import ./desk
+import ./entry_form { begin_adding, begin_changing }
 import ./library
 import ./places { Slot, place_of }
 import ./steps { Depth, Swaps }
@@ -34,6 +35,7 @@ pub view Explorer() {
       <section class="panel missing">
         <h1><Glyph glyph={address.focus}/>" isn't in this set"</h1>
         <p>"The set is a small one. Look up a character that you know, and start from there."</p>
+        <p><button on.click={begin_adding("{address.focus}")}>"Add it to the set"</button></p>
       </section>
     }
   </div>
@@ -46,6 +48,11 @@ view Trail() {
       <a href={address.link_to(glyph)} aria-current={if glyph == address.focus { "page" }}>
         <Glyph glyph={glyph}/>
       </a>
+    }
+    if library.set.has(address.focus) {
+      <button class="ghost small" on.click={begin_changing(address.focus)}>
+        <Icon name={icons.pencil}/>"Edit this entry"
+      </button>
     }
   </nav>
 }

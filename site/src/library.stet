@@ -1,7 +1,55 @@
-// The set of characters that the page is using.
+// The set of characters that the page is using. Once it's been edited, the browser keeps its text.
+import storage
+import ./atlas { Flaw }
+import ./characters { Characters, Entry, Refusal }
+import ./draft { Problem, explain_flaw, explain_refusal }
+import ./set_file { read_set, write_set }
 import ./spare_font/install { install_spare_font }
 import ./starter { starter_set }
 
-pub var set = starter_set()
+// Nothing saved, or an empty text, stands for the starter set.
+live saved = storage.slot("characters", Text(), from_text: if_readable, to_text: as_it_is)
 
-task cover_missing_glyphs { install_spare_font(@set.atlas) }
+pub live set = set_in(@saved.value)
+pub live is_unreadable = @saved.is_unreadable
+
+task cover_missing_glyphs {
+  restart on @saved.value
+
+  install_spare_font(@set.atlas)
+}
+
+pub fn save(entry: Entry, is_new: Bool) fails Problem {
+  @saved.change(text => {
+    var newest = set_in(text)
+    if is_new and newest.has(entry.glyph) { fail explain_refusal(:listed_twice(entry.glyph)) }
+    newest.save(entry) catch flaw { fail explain_flaw(flaw) }
+    text = write_set(newest)
+  })
+}
+
+pub fn remove(glyph: Char) fails Problem {
+  @saved.change(text => {
+    var newest = set_in(text)
+    newest.remove(glyph) catch e {
+      match e {
+        Flaw(flaw) => fail explain_flaw(flaw)
+        Refusal(refusal) => fail explain_refusal(refusal)
+      }
+    }
+
+    text = write_set(newest)
+  })
+}
+
+fn set_in(text: Str) -> Characters {
+  if text.is_empty() { return starter_set() }
+  read_set(text) catch _ { panic("the slot holds only what if_readable allows") }
+}
+
+fn if_readable(text: Str) -> Text? {
+  _ = read_set(text) catch _ { return none }
+  text
+}
+
+fn as_it_is(text: Text) -> Text { text }

@@ -1,5 +1,6 @@
 import widgets/combobox
 import ./address
+import ./characters { Entry }
 import ./library
 import ./lookup { look_up }
 import ./tiles { Glyph }
@@ -21,12 +22,14 @@ pub view LookupField() {
       address.explore(value.glyph)
     }
   >
-    view row(entry) {
-      <span class="option">
-        <Glyph glyph={entry.glyph} class="kanji"/>
-        <span>{entry.name()}</span>
-        <small>{entry.gloss.readings}</small>
-      </span>
-    }
+    view row(entry) { <EntryOption entry={entry}/> }
   </combobox.Combobox>
+}
+
+pub view EntryOption(entry: Entry) {
+  <span class="option">
+    <Glyph glyph={entry.glyph} class="kanji"/>
+    <span>{entry.name()}</span>
+    <small>{entry.gloss.readings}</small>
+  </span>
 }

@@ -1,0 +1,4 @@
+h2 { margin: 0 }
+.fields { display: grid; grid-auto-columns: minmax(0, 1fr); grid-auto-flow: column; gap: 0.6rem }
+.fields:empty { display: none }
+.delete { margin-right: auto; color: var(--primary-text) }

@@ -1,0 +1,121 @@
+// The dialog in which a character is added to the set, changed or deleted.
+import widgets/combobox
+import widgets/dialog
+import widgets/toasts
+import ./characters { Entry }
+import ./draft { EntryDraft }
+import ./library
+import ./lookup { look_up }
+import ./lookup_field { EntryOption }
+import ./places { Layout }
+
+data Editing { start: EntryDraft, original: Entry? }
+
+var editing: Editing? = none
+
+pub fn begin_adding(glyph: Str) {
+  @editing = Editing { start: EntryDraft { glyph }, original: none }
+}
+
+pub fn begin_changing(glyph: Char) {
+  entry = library.set.entry(glyph) else return
+  @editing = Editing { start: EntryDraft.of(entry), original: entry }
+}
+
+pub view EntryDialog() {
+  if @editing is some(open) { <EntryForm start={open.start} original={open.original}/> }
+}
+
+view EntryForm(start: EntryDraft, original: Entry?) {
+  var typed = copy start
+  var problem = ""
+  live title: Text = if original is none { "Add a character" } else { "Edit {start.glyph}" }
+
+  fn save() {
+    library.save(@typed.entry(), original is none) catch e {
+      @problem = e.message
+      return
+    }
+
+    toasts.show("{@typed.glyph.trim()} is saved.", kind: :success)
+    @editing = none
+  }
+
+  fn delete(entry: Entry) {
+    library.remove(entry.glyph) catch e {
+      @problem = e.message
+      return
+    }
+
+    offer_undo(entry)
+    @editing = none
+  }
+
+  // A stray click outside mustn't throw away what's been typed, so this is an AlertDialog.
+  <dialog.AlertDialog aria-label={@title} on.close={@editing = none}>
+    <form on.submit={save()}>
+      <h2>{@title}</h2>
+      <Fields typed={edit @typed} is_new={original is none}/>
+      if not @problem.is_empty() { <p class="alert danger" role="alert">{@problem}</p> }
+      <footer>
+        if original is some(entry) {
+          <button type="button" class="ghost delete" on.click={delete(entry)}>"Delete"</button>
+        }
+        <button type="button" on.click={@editing = none}>"Cancel"</button>
+        <button class="primary">"Save"</button>
+      </footer>
+    </form>
+  </dialog.AlertDialog>
+}
+
+view Fields(edit typed: EntryDraft, is_new: Bool) {
+  <div class="fields">
+    <label>"Character" <input lang="ja" readonly={not is_new} value={edit @typed.glyph}/></label>
+    <label>"Meaning" <input value={edit @typed.meaning}/></label>
+    <label>"Readings" <input value={edit @typed.readings}/></label>
+  </div>
+  <label>
+    "Layout"
+    <select value={edit @typed.layout}>
+      for layout in Layout.all {
+        <option value={layout.name}>{layout.label}</option>
+      }
+    </select>
+  </label>
+  <div class="fields">
+    for at, slot in @typed.layout.slots key at {
+      <GlyphField label="The {slot.label} part" text={edit @typed.parts[at]}/>
+    }
+  </div>
+  <GlyphField label="Variant form of" text={edit @typed.variant_of}/>
+  <label>"Note" <input value={edit @typed.note}/></label>
+  <label>
+    <input type="checkbox" checked={edit @typed.is_only_a_part}/>"Only a part, so never a candidate"
+  </label>
+}
+
+// She may not be able to type a part, so its meaning or its reading will find it too.
+view GlyphField(label: Str, edit text: Text) {
+  <label>
+    {label}
+    <combobox.Combobox
+      placeholder="Paste or look up"
+      mode={:auto_highlight}
+      no_options=""
+      text={@text}
+      options={look_up(library.set, @text)}
+      on.input={@text = value}
+      on.pick={@text = "{value.glyph}"}
+    >
+      view row(entry) { <EntryOption entry={entry}/> }
+    </combobox.Combobox>
+  </label>
+}
+
+action offer_undo(entry: Entry) {
+  overlap if running
+
+  if await toasts.show_with_button("{entry.glyph} is deleted.", "Undo") {
+    library.save(entry, true) catch e { toasts.show(e.message, kind: :error) }
+  }
+}

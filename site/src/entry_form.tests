@@ -1,0 +1,105 @@
+import test_tabs { BrowserTab, css, open_tab }
+import ./reader { FullFonts, glyphs_in }
+import ./spare_font/install { Fonts }
+
+with test_tabs, Fonts = FullFonts {}
+
+fn fill_in(tab: BrowserTab, glyph: Str, top: Str, bottom: Str) {
+  tab.type("Character", glyph)
+  tab.type("Layout", "One over another")
+  tab.type("The top part", top)
+  tab.type("The bottom part", bottom)
+  tab.type("Meaning", "my own")
+}
+
+test "a new character is found by its parts, and outlasts a reload" {
+  tab = open_tab("/?at=杏")
+  tab.click("Add it to the set")
+  tab.type("Layout", "One over another")
+  tab.type("The top part", "tree")
+  tab.press("enter")
+  tab.type("The bottom part", "口")
+  tab.type("Meaning", "apricot")
+  tab.click("Save")
+  tab.reload()
+  expect tab.texts(css(".meaning")) == ["apricot"] and glyphs_in(tab, ".step-in") == "木口"
+  tab.click("Pin 木 at the top")
+  tab.click("Pin 口 at the bottom")
+  expect glyphs_in(tab, ".candidates") == "杏"
+}
+
+test "a mistake is explained, and what was typed stays" {
+  tab = open_tab("/?at=杏")
+  tab.click("Add it to the set")
+  tab.click("Save")
+  expect tab.texts(css("form .alert")) == ["Choose one character for the left part."]
+  fill_in(tab, "杏", "木", "凸")
+  tab.click("Save")
+  expect tab.texts(css("form .alert")) == ["杏 needs 凸, which isn't in the set. Add that first."]
+  fill_in(tab, "森", "木", "口")
+  tab.click("Save")
+  expect tab.texts(css("form .alert")) == ["森 is in the set already."]
+    and tab.value("Meaning") == "my own"
+  tab.click("Cancel")
+  tab.click("Add it to the set")
+  expect tab.value("Meaning") == "" and tab.stored(:local, "characters") is none
+}
+
+test "a character can't be put inside itself, or deleted while it's used" {
+  tab = open_tab("/?at=木")
+  tab.click("Edit this entry")
+  tab.type("Layout", "One over another")
+  tab.type("The top part", "森")
+  tab.type("The bottom part", "口")
+  tab.type("Note", "")
+  tab.click("Save")
+  expect tab.texts(css("form .alert")) == ["木 would be inside itself."]
+  tab.click("Delete")
+  expect tab.texts(css("form .alert")) == ["木 can't be deleted while 禾 uses it."]
+}
+
+test "lookalikes match each other only once they've been linked" {
+  tab = open_tab("/?at=冫")
+  tab.click("Pin this shape")
+  expect glyphs_in(tab, ".candidates") == "次姿凍盗資"
+  tab.click("Edit this entry")
+  tab.type("Variant form of", "氷")
+  tab.type("Note", "Ice.")
+  tab.click("Save")
+  expect glyphs_in(tab, ".candidates") == "氷次姿凍盗資"
+}
+
+test "a deleted character leaves its pin and its card harmless, and Undo brings it back" {
+  tab = open_tab("/?at=森")
+  tab.click("Pin this shape")
+  tab.click("Edit this entry")
+  tab.click("Delete")
+  expect tab.texts(css("h1")) == ["森 isn't in this set"]
+    and tab.texts(css(".count")) == ["0 candidates"]
+  tab.click("Study list")
+  expect tab.is_visible("This is no longer in the set.")
+  tab.click("Undo")
+  expect tab.texts(css(".name")) == ["forest"]
+}
+
+test "two tabs that edit at once both keep their work" {
+  (first, second) = (open_tab("/?at=杏"), open_tab("/?at=呆"))
+  first.click("Add it to the set")
+  second.click("Add it to the set")
+  fill_in(first, "杏", "木", "口")
+  fill_in(second, "呆", "口", "木")
+  first.click("Save")
+  second.click("Save")
+  second.visit("/?screen=set")
+  expect glyphs_in(second, "tbody").starts_with("呆杏")
+  expect second.texts(css("hgroup p"))
+    == ["510 characters and 59 other parts. Your changes stay in this browser."]
+}
+
+test "a saved set that's damaged gives way to the starter, and says so" {
+  tab = open_tab("/")
+  tab.store(:local, "characters", "林 | beside 木木")
+  tab.reload()
+  expect tab.is_visible("Your saved set couldn't be read, so this is the starter set.")
+  expect tab.texts(css(".meaning")) == ["woods"]
+}
