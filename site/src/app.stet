@@ -1,4 +1,5 @@
 import site
+import widgets/dialog
 import widgets/toasts
 import widgets/tooltips
 import ./address { Screen }
@@ -37,6 +38,7 @@ view Page() {
     }
   </main>
   <EntryDialog/>
+  <dialog.ConfirmDialog/>
   <toasts.ToastList/>
   <tooltips.Tooltips/>
 }

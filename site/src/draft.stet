@@ -1,9 +1,9 @@
 // An entry as it's being typed, and what to tell the reader when a change to the set is refused.
 import unicode
 import ./atlas { Flaw, Shape, max_pieces }
-import ./characters { Entry, Gloss, Refusal, Words }
+import ./characters { Characters, Entry, Gloss, Refusal, Words }
 import ./places { Layout }
-import ./set_file { read_glyph }
+import ./set_file { BadLine, read_glyph, read_set }
 
 // `parts` has room for the layout with the most slots, and those that it doesn't use are ignored.
 pub data EntryDraft {
@@ -57,6 +57,19 @@ pub fn EntryDraft.entry(self) -> Entry fails Problem {
 
 fn words(typed: Str) -> Words {
   Words.of(unicode.trim(typed)) else fail Problem { message: "The words can't have a | in them." }
+}
+
+pub fn read_set_or_explain(text: Str) -> Characters fails Problem {
+  set = read_set(text) catch e {
+    match e {
+      BadLine(line) => fail Problem { message: "Line {line.number} isn't like this one: 林 | beside 木木 | woods" }
+      Flaw(flaw) => fail explain_flaw(flaw)
+      Refusal(refusal) => fail explain_refusal(refusal)
+    }
+  }
+
+  if set.atlas.shapes.is_empty() { fail Problem { message: "That isn't a UTF-8 text with entries in it." } }
+  set
 }
 
 pub fn explain_flaw(flaw: Flaw) -> Problem {

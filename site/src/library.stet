@@ -11,6 +11,7 @@ import ./starter { starter_set }
 live saved = storage.slot("characters", Text(), from_text: if_readable, to_text: as_it_is)
 
 pub live set = set_in(@saved.value)
+pub live is_edited = not @saved.value.is_empty() or @saved.is_unreadable
 pub live is_unreadable = @saved.is_unreadable
 
 task cover_missing_glyphs {
@@ -41,6 +42,10 @@ pub fn remove(glyph: Char) fails Problem {
     text = write_set(newest)
   })
 }
+
+pub fn replace_with(other: Characters) { @saved.set(write_set(other)) }
+
+pub fn reset() { @saved.set("") }
 
 fn set_in(text: Str) -> Characters {
   if text.is_empty() { return starter_set() }

@@ -6,6 +6,7 @@ import ./address
 import ./characters { Entry }
 import ./entry_form { begin_adding, begin_changing }
 import ./library
+import ./set_actions { SetActions }
 import ./set_file { read_glyph }
 
 pub data SetRow {
@@ -55,6 +56,7 @@ pub view SetScreen() {
       </p>
     </hgroup>
     <div class="row">
+      <SetActions/>
       <button class="primary" on.click={begin_adding("")}>
         <Icon name={icons.plus}/>"Add a character"
       </button>

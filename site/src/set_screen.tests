@@ -1,0 +1,52 @@
+import test_tabs { BrowserTab, css, open_tab }
+import ./reader { FullFonts, glyphs_in }
+import ./spare_font/install { Fonts }
+
+with test_tabs, Fonts = FullFonts {}
+
+const small_set = "木 |  | tree\n*⺍\n林 | beside 木木 | woods | RIN\n"
+
+fn open_file(tab: BrowserTab, text: Str) {
+  tab.add_file("set.txt", "text/plain", text.bytes)
+  tab.type("Open a file", "set.txt")
+}
+
+fn size_shown(tab: BrowserTab) -> Text { tab.texts(css("hgroup p"))[0].cut('.').0 }
+
+test "a file replaces the set once that's confirmed, and downloads as it was" {
+  tab = open_tab("/?screen=set")
+  expect tab.is_disabled("Reset")
+  open_file(tab, small_set)
+  tab.click("Cancel")
+  expect size_shown(tab) == "508 characters and 59 other parts"
+  open_file(tab, small_set)
+  tab.click("Use the file")
+  expect size_shown(tab) == "2 characters and 1 other part" and glyphs_in(tab, "tbody") == "林⺍木"
+  expect tab.texts(css("tbody .shapes")).first() == "木 木"
+  tab.click("Download")
+  expect tab.downloads()[0].body.ends_with(small_set)
+  tab.click("Edit 林")
+  expect tab.value("Readings") == "RIN"
+}
+
+test "a faulty file changes nothing, and the fault is named" {
+  tab = open_tab("/?screen=set")
+  open_file(tab, "木\n林 | beside 木")
+  expect tab.is_visible("Nothing was changed. Line 2 isn't like this one: 林 | beside 木木 | woods")
+  open_file(tab, "")
+  expect tab.is_visible("Nothing was changed. That isn't a UTF-8 text with entries in it.")
+  expect tab.stored(:local, "characters") is none
+}
+
+test "a reset brings back the starter set, and leaves the study list" {
+  tab = open_tab("/")
+  tab.click("Keep for study")
+  tab.click("Edit the set")
+  open_file(tab, small_set)
+  tab.click("Use the file")
+  tab.click("Reset")
+  tab.click("Go back")
+  tab.reload()
+  expect size_shown(tab) == "508 characters and 59 other parts" and tab.is_disabled("Reset")
+  expect tab.count(css(".alert")) == 0 and tab.texts(css("nav .badge")) == ["1"]
+}
