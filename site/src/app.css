@@ -35,4 +35,6 @@ aside { display: grid; grid-template-columns: minmax(0, 1fr); gap: 1rem }
 
 @media (max-width: 62rem) {
   .workbench { grid-template-columns: minmax(0, 1fr) }
+  aside { display: contents }
+  aside > :global(.practice) { order: -1 }
 }

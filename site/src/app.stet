@@ -9,6 +9,7 @@ import ./explorer { Explorer }
 import ./library
 import ./lookup_field { LookupField }
 import ./pinboard { PinSummary, Pinboard }
+import ./practice { Practice }
 import ./set_screen { SetScreen }
 import ./spare_font/install { BrowserFonts, Fonts }
 import ./study { StudyList }
@@ -63,6 +64,6 @@ view Screens() {
 view Workbench() {
   <div class="workbench">
     <div><Explorer/><PinSummary/></div>
-    <aside><Pinboard/></aside>
+    <aside><Practice/><Pinboard/></aside>
   </div>
 }

@@ -62,13 +62,18 @@ fn words(typed: Str) -> Words {
 pub fn read_set_or_explain(text: Str) -> Characters fails Problem {
   set = read_set(text) catch e {
     match e {
-      BadLine(line) => fail Problem { message: "Line {line.number} isn't like this one: 林 | beside 木木 | woods" }
+      BadLine(line) => fail Problem {
+        message: "Line {line.number} isn't like this one: 林 | beside 木木 | woods",
+      }
       Flaw(flaw) => fail explain_flaw(flaw)
       Refusal(refusal) => fail explain_refusal(refusal)
     }
   }
 
-  if set.atlas.shapes.is_empty() { fail Problem { message: "That isn't a UTF-8 text with entries in it." } }
+  if set.atlas.shapes.is_empty() {
+    fail Problem { message: "That isn't a UTF-8 text with entries in it." }
+  }
+
   set
 }
 
