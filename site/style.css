@@ -6,6 +6,7 @@
 :root {
   --background: light-dark(#f7f2e8, #1b1815);
   --card: light-dark(#fffdf8, #26221e);
+  --secondary: light-dark(#efe7d7, #37312b);
   --rule: light-dark(#e3d9c6, #3d362f);
   --wash: light-dark(#fbe9e1, #40261f);
   --radius: 8px;

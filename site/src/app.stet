@@ -20,6 +20,7 @@ with Fonts = BrowserFonts {}
 const config = site.Config { base: "./" }
 
 view Page() {
+  <title>"{address.focus} · Characters Inside Characters"</title>
   <header class="masthead">
     <a class="title" href="?">
       <Glyph glyph={'字'} class="seal" aria-hidden="true"/>

@@ -2,3 +2,4 @@ h2 { margin: 0 }
 .fields { display: grid; grid-auto-columns: minmax(0, 1fr); grid-auto-flow: column; gap: 0.6rem }
 .fields:empty { display: none }
 .delete { margin-right: auto; color: var(--primary-text) }
+input[lang], label :global([role="combobox"]) { font-size: 1.15rem }

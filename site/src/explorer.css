@@ -56,24 +56,41 @@
 }
 
 /* The parts branch to the right, as a family tree does on its side. */
-.branches { display: flex; flex: 1; align-items: center; overflow-x: auto }
-.branches ul { position: relative; margin: 0; padding: 0 0 0 0.9rem; list-style: none }
-.branches li { position: relative; display: flex; align-items: center; margin: 0; padding: 0.25rem 0 0.25rem 0.9rem }
+.branches { --reach: 1.4rem; display: flex; flex: 1; align-items: center; padding-right: 0.5rem; overflow-x: auto }
+.branches ul { position: relative; margin: 0; padding: 0 0 0 var(--reach); list-style: none }
+.branches li { position: relative; display: flex; align-items: center; margin: 0; padding: 0 0 0 var(--reach) }
 .branches ul::before, .branches li::before, .branches li::after { content: ""; position: absolute; left: 0; background: var(--input) }
-.branches ul::before, .branches li::before { top: 50%; width: 0.9rem; height: 1px }
+.branches ul::before, .branches li::before { top: 50%; width: var(--reach); height: 1px }
 .branches li::after { top: 0; bottom: 0; width: 1px }
 .branches li:first-child::after { top: 50% }
 .branches li:last-child::after { bottom: 50% }
 
-.piece { position: relative; display: grid; grid-template-columns: 4.2rem 4.2rem; align-items: center; animation: unfold 0.3s ease-out backwards }
+/* A shallow tree has room to be larger. */
+.branches:not(:has(li li)) > ul { zoom: 1.35 }
+
+.piece { position: relative; flex: none; width: 4.6rem; margin: 0.7rem 0; animation: unfold 0.3s ease-out backwards }
 .branches li li .piece { animation-delay: 0.1s }
 .branches li li li .piece { animation-delay: 0.2s }
-.slot { display: grid; justify-items: center; gap: 0.1rem; color: var(--muted-foreground); font-size: 0.7rem }
+
+.slot {
+  position: absolute;
+  bottom: 100%;
+  display: flex;
+  align-items: center;
+  gap: 0.2rem;
+  color: var(--muted-foreground);
+  font-size: 0.7rem;
+  line-height: 1rem;
+  white-space: nowrap;
+}
+
+.slot :global(svg) { width: 0.75rem; height: 0.75rem }
+.branches > ul { margin-top: 0.4rem }
 
 .piece > button {
   position: absolute;
-  top: -0.2rem;
-  left: 3.6rem;
+  top: 0.3rem;
+  left: -0.8rem;
   display: grid;
   place-items: center;
   width: 1.5rem;
@@ -93,4 +110,9 @@
 @media (max-width: 44rem) {
   .explorer, .stage { grid-template-columns: minmax(0, 1fr) }
   .stage { gap: 1.25rem }
+  .portrait { display: grid; grid-template-columns: auto minmax(0, 1fr); gap: 0.15rem 1rem; text-align: start }
+  .portrait h1 { grid-row: span 4 }
+  .square { width: 8.5rem; height: 8.5rem; margin: 0; font-size: 6.8rem }
+  .variants { justify-content: start }
+  .branches { --reach: 0.85rem }
 }

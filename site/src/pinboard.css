@@ -5,16 +5,15 @@ header { display: flex; align-items: center; justify-content: space-between; gap
 
 .pins li {
   display: grid;
-  grid-template-columns: auto minmax(0, 1fr) auto;
+  grid-template-columns: auto minmax(0, 1fr) auto auto;
   align-items: center;
-  gap: 0 0.6rem;
   margin: 0;
   padding: 0.2rem 0.3rem 0.4rem 0.6rem;
   border-radius: var(--radius);
   background: var(--wash);
 }
 
-.pinned { grid-row: span 2; color: var(--primary-text); font-size: 2.4rem; line-height: 1; text-decoration: none }
+.pinned { grid-row: span 2; margin-right: 0.6rem; color: var(--primary-text); font-size: 2.4rem; line-height: 1; text-decoration: none }
 .phrase { margin: 0; font-size: 0.9rem; overflow-wrap: anywhere }
 .places, .pins label { grid-column: 2 / -1 }
 .pins label { margin-top: 0.25rem; font-weight: 400 }

@@ -44,6 +44,14 @@ view PinRow(index: Int, pin: Pin) {
       " {pin.place.phrase}"
     </p>
     <button
+      class="ghost small"
+      aria-label="{@title}: one more"
+      data-tip="I can see another of these"
+      on.click={desk.pin(pin.glyph)}
+    >
+      "+1"
+    </button>
+    <button
       class="ghost icon small"
       aria-label="{@title}: take out"
       on.click={desk.unpin(index, pin)}

@@ -8,7 +8,7 @@ test "two trees find only characters with two, and three find the forest" {
   tab = open_tab("/")
   tab.click("Pin 木")
   expect glyphs_in(tab, ".candidates").contains("休")
-  tab.click("Pin 木")
+  tab.click("Pin 1: one more")
   expect glyphs_in(tab, ".candidates") == "林森麻禁魔摩歴暦梨磨"
   expect tab.texts(css(".count")) == ["10 candidates"] and tab.count(css(".pinboard .caution")) == 1
   expect tab.texts(css(".next-parts small")).first_items(2) == ["4", "2"]

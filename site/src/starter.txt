@@ -65,8 +65,8 @@
 *ノ | | slash
 *禾 | overlay 木ノ | grain stalk
 *殳 | stack 几又 | club
-*厤 | roof 厂林 | woods under a cliff
-*曼 | stack3 日罒又 | sun, net and hand
+*厤 | roof 厂林 | cliff woods
+*曼 | stack3 日罒又 | netted sun
 *劦 | two_below 力力力 | triple power
 
 # Characters that this set doesn't take apart.

@@ -1,0 +1,29 @@
+import test_tabs { css, open_tab }
+import ./reader { FullFonts }
+import ./spare_font/install { Fonts }
+
+with test_tabs, Fonts = FullFonts {}
+
+test "on a phone, every screen fits, even with the deepest character in view" {
+  tab = open_tab("/?at=働")
+  tab.resize(360, 740)
+  tab.click("Pin this shape")
+  tab.click("Keep for study")
+  for screen in ["Explore", "Study list", "Edit the set"] {
+    tab.click(screen)
+    expect not tab.overflows_horizontally(css("html"))
+  }
+}
+
+test "picking a candidate from far down the page brings it into view" {
+  tab = open_tab("/")
+  tab.resize(360, 740)
+  tab.click("Pin 口")
+  tab.click(css(".candidates a[title=goods]"))
+  expect 0.0 <= tab.bounding_box(css(".square")).y < 500.0
+}
+
+test "random clicking and typing never breaks the page" {
+  set_time_limit(2m)
+  for screen in ["explore", "study", "set"] { open_tab("/?screen={screen}").run_random_steps(40) }
+}
