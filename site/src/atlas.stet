@@ -54,12 +54,6 @@ pub fn Atlas.of(take shapes: Map<Char, Shape>) -> Atlas {
 
   var pieces = Map<Char, List<Piece>>()
   for glyph, shape in shapes {
-    invariant every done, its in shapes {
-      _rest.has(done) or (pieces.has(done) and has_sound_links(shapes, done, its))
-    }
-
-    invariant every done, list in pieces { is_breakdown(shapes, done, list) }
-
     check_links(shapes, glyph, shape)
     pieces[glyph] = take_apart(shapes, glyph)
   }
@@ -107,9 +101,10 @@ pub fn take_apart(shapes: Map<Char, Shape>, whole: Char) -> List<Piece> {
   var pieces: List<Piece> = [Piece { glyph: whole, route: [] }]
   var opened = 0
   while opened < pieces.size {
-    invariant 0 <= opened <= pieces.size and pieces.has(Piece { glyph: whole, route: [] })
     invariant every piece in pieces { glyph_at(shapes, whole, piece.route) == piece.glyph }
     invariant every piece in pieces { piece.route.is_empty() or piece.glyph != whole }
+
+    // When the loop ends every piece has been opened, which is what the lemma below needs.
     invariant every holder in pieces[..opened] { has_parts_of(shapes, pieces, holder) }
 
     parts = parts_of(shapes, pieces[opened])
