@@ -6,7 +6,7 @@
 :root {
   --background: light-dark(#f7f2e8, #1b1815);
   --card: light-dark(#fffdf8, #26221e);
-  --secondary: light-dark(#efe7d7, #37312b);
+  --secondary: light-dark(#efe7d7, #322c26);
   --rule: light-dark(#e3d9c6, #3d362f);
   --wash: light-dark(#fbe9e1, #40261f);
   --radius: 8px;
@@ -49,7 +49,7 @@ h1, h2 { font-family: var(--font-heading); letter-spacing: 0 }
 
 .tiles {
   display: grid;
-  grid-template-columns: repeat(auto-fill, minmax(4.1rem, 1fr));
+  grid-template-columns: repeat(auto-fill, minmax(3.9rem, 1fr));
   gap: 0.4rem;
   margin: 0;
   padding: 0;

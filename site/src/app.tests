@@ -1,8 +1,6 @@
 import test_tabs { css, open_tab }
-import ./reader { FullFonts }
-import ./spare_font/install { Fonts }
 
-with test_tabs, Fonts = FullFonts {}
+with test_tabs
 
 test "on a phone, every screen fits, even with the deepest character in view" {
   tab = open_tab("/?at=働")

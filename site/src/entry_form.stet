@@ -99,7 +99,7 @@ view GlyphField(label: Str, edit text: Text) {
   <label>
     {label}
     <combobox.Combobox
-      placeholder="Paste or look up"
+      placeholder="Look up"
       mode={:auto_highlight}
       no_options=""
       text={@text}

@@ -3,7 +3,7 @@ import text_search
 import unicode
 import ./characters { Characters, Entry }
 
-const most_offered = 30
+const most_offered = 12
 
 // The best comes first.
 type Closeness = pasted | whole_word | start_of_word | elsewhere
