@@ -71,6 +71,10 @@ pub fn Atlas.pieces_of(self, glyph: Char) -> [Piece] {
 
 // A link works in both directions, but links aren't chained, and looking alike counts for nothing.
 pub fn Atlas.are_linked(self, a: Char, b: Char) -> Bool {
+  claim result == (any glyph, shape in @shapes {
+    (glyph == a and shape.variant_of == b) or (glyph == b and shape.variant_of == a)
+  })
+
   @shapes.get(a)?.variant_of == b or @shapes.get(b)?.variant_of == a
 }
 

@@ -1,7 +1,7 @@
 // Finds the characters that have all of the parts that a reader has pinned.
 import json { Json }
-import ./atlas { Atlas, Piece }
-import ./places { Place, is_at, overlap }
+import ./atlas { Atlas, Piece, glyph_at }
+import ./places { Place, Route, is_at, overlap }
 
 pub data Pin { glyph: Char, place: Place = :anywhere, takes_variants: Bool = true }
 pub Pin is Json
@@ -80,6 +80,12 @@ pub fn fits(atlas: Atlas, pin: Pin, piece: Piece) -> Bool {
         or atlas.shapes.get(pin.glyph)?.variant_of == piece.glyph)
   }
 
+  // The shape itself is always accepted where it's wanted, and so is a linked form that's allowed.
+  claim if piece.glyph == pin.glyph
+      or (pin.takes_variants and atlas.are_linked(pin.glyph, piece.glyph)) {
+    result == is_at(piece.route, pin.place)
+  }
+
   is_variant = pin.takes_variants and atlas.are_linked(pin.glyph, piece.glyph)
   (piece.glyph == pin.glyph or is_variant) and is_at(piece.route, pin.place)
 }
@@ -122,11 +128,27 @@ fn assign(atlas: Atlas, pins: [Pin], free: [Piece]) -> List<Piece>? {
   none
 }
 
-// Asking for a part twice never finds a character that has it only once.
-pub proof fn two_never_match_one(atlas: Atlas, pin: Pin, glyph: Char) {
-  claim if is_candidate(atlas, [pin, pin], glyph) {
-    atlas.pieces_of(glyph).count(piece => fits(atlas, pin, piece)) >= 2
+// However deep a part lies, pinning it finds the character.
+pub proof fn found_at_any_depth(atlas: Atlas, whole: Char, route: Route, part: Char) {
+  require atlas.shapes.get(whole)?.is_only_a_part == false
+  require glyph_at(atlas.shapes, whole, route) == part
+  claim is_candidate(atlas, [Pin { glyph: part }], whole)
+
+  prove is_answer(atlas, [Pin { glyph: part }], atlas.pieces_of(whole), [
+    Piece { glyph: part, route },
+  ])
+}
+
+// Asking for a part twice never finds a character that has it in only one spot.
+pub proof fn two_never_match_one(atlas: Atlas, whole: Char, first: Pin, second: Pin, spot: Route) {
+  require first.glyph == second.glyph
+  require every route: Route {
+    if glyph_at(atlas.shapes, whole, route) is some(glyph) {
+      route == spot or (glyph != first.glyph and not atlas.are_linked(first.glyph, glyph))
+    }
   }
+
+  claim not is_candidate(atlas, [first, second], whole)
 }
 
 // Another pin can take candidates away, but never brings a new one.
