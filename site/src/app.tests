@@ -17,6 +17,10 @@ test "picking a candidate from far down the page brings it into view" {
   tab = open_tab("/")
   tab.resize(360, 740)
   tab.click("Pin 口")
+  tab.click("Pin 1: one more")
+  tab.click("Pin 1: one more")
+  expect tab.texts(css(".summary span")) == ["口 口 口", "1 candidate"]
+  tab.click(css(".summary"))
   tab.click(css(".candidates a[title=goods]"))
   expect 0.0 <= tab.bounding_box(css(".square")).y < 500.0
 }

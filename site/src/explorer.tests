@@ -9,6 +9,7 @@ test "the first screen shows 林, and a step in each direction" {
   expect tab.texts(css(".portrait > *")).first_items(3) == ["林", "woods", "RIN, hayashi"]
   expect glyphs_in(tab, ".step-in") == "木木"
   expect tab.texts(css(".slot")) == ["left", "right"]
+  expect tab.attribute(css(".branches li:first-child .slot path"), "d") == "M1 1h7v14H1z"
   expect glyphs_in(tab, ".main_part") == "厤森禁麻" and glyphs_in(tab, ".deeper") == "魔磨摩歴暦"
   expect tab.texts(css(".step-sideways h3")) == ["A different left", "A different right"]
   expect glyphs_in(tab, ".step-sideways") == "休村校材柱板松梅根格机枚枯相"

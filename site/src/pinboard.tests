@@ -36,6 +36,9 @@ test "a piece is pinned where it's seen, and a candidate shows which pieces matc
   tab = open_tab("/")
   tab.click("Pin 木 on the left")
   tab.click("Pin 木 on the right")
+  expect tab.texts(css(".phrase")) == ["tree on the left", "tree on the right"]
+  expect tab.attribute("Pin 2: Right", "aria-pressed") == "true"
+  expect tab.count(css(".places [aria-pressed=true]")) == 2
   tab.click("Pin 鬼")
   expect glyphs_in(tab, ".candidates") == "魔"
   tab.click(css(".candidates a"))
@@ -49,6 +52,8 @@ test "a variant form matches through its link, until that's turned off" {
   expect glyphs_in(tab, ".candidates") == "炎灰焦魚淡点黒照談鯨"
   tab.click("Also match its linked form 灬")
   expect glyphs_in(tab, ".candidates") == "炎灰淡談"
+  tab.click("Pin 1: Left")
+  expect glyphs_in(tab, ".candidates") == "畑灯"
 }
 
 test "pins outlast a reload, and a seventh is turned away" {

@@ -4,7 +4,7 @@ import ./spare_font/install { Fonts }
 
 with test_tabs, Fonts = FullFonts {}
 
-const small_set = "木 |  | tree\n*⺍\n林 | beside 木木 | woods | RIN\n"
+const small_set = "木 |  | tree\n*⺍ |  |  |  | 木\n林 | beside 木木 | woods | RIN\n"
 
 fn open_file(tab: BrowserTab, text: Str) {
   tab.add_file("set.txt", "text/plain", text.bytes)
@@ -22,7 +22,7 @@ test "a file replaces the set once that's confirmed, and downloads as it was" {
   open_file(tab, small_set)
   tab.click("Use the file")
   expect size_shown(tab) == "2 characters and 1 other part" and glyphs_in(tab, "tbody") == "林⺍木"
-  expect tab.texts(css("tbody .shapes")).first() == "木 木"
+  expect tab.texts(css("tbody .shapes")) == ["木 木", "", "", "木", "", ""]
   tab.click("Download")
   expect tab.downloads()[0].body.ends_with(small_set)
   tab.click("Edit 林")
