@@ -62,25 +62,23 @@ pub view SetScreen() {
       </button>
     </div>
   </header>
-  <div class="panel">
-    <DataTable table={@table} label="Characters">
-      view cell(row, field) {
-        glyph = read_glyph(row.glyph) else return
-        match field {
-          "glyph" => <a class="kanji" lang="ja" href={address.link_to(glyph)}>{row.glyph}</a>
-          "parts" | "variant_of" => <span class="shapes" lang="ja">
-            {@table.cell_text(row, field)}
-          </span>
-          "actions" => <button
-            class="ghost icon"
-            aria-label="Edit {glyph}"
-            on.click={begin_changing(glyph)}
-          >
-            <Icon name={icons.pencil}/>
-          </button>
-          else => "{@table.cell_text(row, field)}"
-        }
+  <DataTable table={@table} label="Characters">
+    view cell(row, field) {
+      glyph = read_glyph(row.glyph) else return
+      match field {
+        "glyph" => <a class="kanji" lang="ja" href={address.link_to(glyph)}>{row.glyph}</a>
+        "parts" | "variant_of" => <span class="shapes" lang="ja">
+          {@table.cell_text(row, field)}
+        </span>
+        "actions" => <button
+          class="ghost icon"
+          aria-label="Edit {glyph}"
+          on.click={begin_changing(glyph)}
+        >
+          <Icon name={icons.pencil}/>
+        </button>
+        else => "{@table.cell_text(row, field)}"
       }
-    </DataTable>
-  </div>
+    }
+  </DataTable>
 }
