@@ -20,7 +20,10 @@ pub fn holders(atlas: Atlas, part: Char) -> List<Holder> {
   claim every glyph: Char {
     result.any(holder => holder.glyph == glyph)
       == (atlas.shapes.has(glyph)
-        and atlas.pieces_of(glyph).any(piece => is_held(atlas, piece, part)))
+        and atlas.pieces_of(glyph).any(
+          piece => piece.route.size > 0
+            and (piece.glyph == part or atlas.are_linked(piece.glyph, part))
+        ))
   }
 
   claim every holder in result {
