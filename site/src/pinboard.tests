@@ -45,6 +45,17 @@ test "a piece is pinned where it's seen, and a candidate shows which pieces matc
   expect glyphs_in(tab, ".matched") == "木木鬼"
 }
 
+test "a part that runs along the bottom is found there, as well as on the left" {
+  tab = open_tab("/?at=道")
+  tab.click("Pin 辶 outside")
+  tab.click("Pin 1: Bottom")
+  expect tab.texts(css(".count")) == ["10 candidates"]
+  expect glyphs_in(tab, ".candidates").contains("道")
+  expect glyphs_in(tab, ".matched") == "辶"
+  tab.click("Pin 1: Left")
+  expect glyphs_in(tab, ".candidates").contains("道")
+}
+
 test "a variant form matches through its link, until that's turned off" {
   tab = open_tab("/?at=火")
   tab.click("Pin this shape")
