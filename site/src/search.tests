@@ -1,3 +1,4 @@
+import ./places { Layout }
 import ./set_file { read_set }
 import ./starter { starter_set }
 
@@ -147,4 +148,81 @@ test "an arch is on neither side, and one wrapper can't answer two pins" {
   expect_found(atlas, [('門', :left)], "")
   expect_found(atlas, [('門', :right)], "")
   expect_found(atlas, [('广', :left), ('广', :top)], "")
+}
+
+// This model says in words where each of a layout's parts is, and knows nothing of slots or routes.
+// "center" is the middle across, and a "+" marks a position that a wrap adds.
+table seen_in(layout: Layout) -> List<Text> {
+  :whole     => []
+  :beside    => ["left", "right"]
+  :stack     => ["top", "bottom"]
+  :beside3   => ["left", "center", "right"]
+  :stack3    => ["top", "middle", "bottom"]
+  :two_below => ["top", "bottom left", "bottom right"]
+  :two_above => ["top left", "top right", "bottom"]
+  :two_left  => ["top left", "bottom left", "right"]
+  :two_right => ["left", "top right", "bottom right"]
+  :box       => ["outside", "inside center middle"]
+  :arch      => ["outside top", "inside bottom +center"]
+  :roof      => ["outside top +left", "inside bottom +right"]
+  :hook      => ["outside top +right", "inside bottom +left"]
+  :sled      => ["outside left +bottom", "inside right +top"]
+  :overlay   => ["", ""]
+}
+
+// `words` has all that's said of a piece and of the parts that hold it.
+fn model_places(words: [Text]) -> List<Place> {
+  var names: List<Str> = ["anywhere"]
+  for direction in [["left", "center", "right"], ["top", "middle", "bottom"]] {
+    var sides = direction.filter(side => words.has(side))
+    if sides.is_empty() { sides = direction.filter(side => words.has("+{side}")) }
+    if sides.size > 1 or sides.has("center") { names.push("middle") } else { names.extend(sides) }
+  }
+
+  if words.has("inside") {
+    names.push("inside")
+  } else if words.has("outside") {
+    names.push("outside")
+  }
+
+  Place.all.filter(place => names.has(place.name))
+}
+
+// One part of a layout, counting from 0.
+data Nest { layout: Layout, part: Int }
+
+// Writes a set in which 木 lies in each of these in turn, innermost first, with 口 for every other
+// part. Then it pins 木 in each position.
+fn expect_found_as_modeled(nests: [Nest]) {
+  holders = "一二三四五六七".chars.list()
+  var text = "木\n口\n", whole = '木', words = List<Text>()
+  for depth, nest in nests {
+    seen = seen_in(nest.layout)
+    var parts = seen.map(_ => "口")
+    parts[nest.part] = "{whole}"
+    whole = holders[depth]
+    text.add("{whole} | {nest.layout.name} {parts.join("")}\n")
+    for word in seen[nest.part].words() { words.push(word) }
+  }
+
+  atlas = read_set(text).atlas
+  places = Place.all.filter(place => found(atlas, [Pin { ..tree, place }]).contains("{whole}"))
+  expect places == model_places(words)
+}
+
+fn all_nests() -> List<Nest> {
+  Layout.all.flat_map(layout => List.filled_by(seen_in(layout).size, part => Nest { layout, part }))
+}
+
+test "a piece is found in just the positions that the model gives, in any layout inside any other" {
+  for inner in all_nests() {
+    expect_found_as_modeled([inner])
+    for outer in all_nests() { expect_found_as_modeled([inner, outer]) }
+  }
+}
+
+// Seven layouts of three parts are as many as one character has room for.
+test "a piece is found in just the positions that the model gives, however deep" (picks: List<u8>) {
+  nests = all_nests()
+  expect_found_as_modeled(picks.first_items(7).map(pick => nests[pick % nests.size]))
 }
