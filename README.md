@@ -29,11 +29,25 @@ has only been tried in Chromium.
    a pinned one isn't counted again, so 林 and 木 together need three trees.
 3. **A position is judged against the whole character.** The 木 of 想 is both at the top and on the
    left, though it can answer only one pin. The 古 of 湖 is in the middle.
-4. **Variants match only where the data links them.** 人 matches 亻, and never 入. A link works both
+4. **A wrap places its parts in both directions.** The wrapper is outside and what it wraps is inside.
+   They're also in the positions below, and so are the pieces inside either one, at any depth.
+
+   | Layout | The wrapper is mainly | and also | What it wraps is mainly | and also |
+   |-|-|-|-|-|
+   | Wrapped from top left (店) | top | left | bottom | right |
+   | Wrapped from top right (可) | top | right | bottom | left |
+   | Wrapped from bottom left (道) | left | bottom | right | top |
+   | Under an arch (聞) | top | nothing more | bottom | middle, across |
+
+   A piece gains an "also" only if it has no main position in that direction, across or up and down.
+   So the 口 of 若 is on the right, while the 口 of 何 is on the right and not on the left. If several
+   wraps would add different positions in one direction, it gains only the middle, as the 林 of 魔
+   does. The pin buttons under Step in go by main positions alone.
+5. **Variants match only where the data links them.** 人 matches 亻, and never 入. A link works both
    ways, links aren't chained, and each pin can turn them off.
-5. **A shared shape is never offered as proof of a shared meaning.** Lists of lookalikes say so, a
+6. **A shared shape is never offered as proof of a shared meaning.** Lists of lookalikes say so, a
    bare part has a nickname in quotes, and notes point out some of the shapes that mislead.
-6. **An edit can't break the set.** One is refused if it names a missing part or variant, puts a
+7. **An edit can't break the set.** One is refused if it names a missing part or variant, puts a
    character inside itself, gives one more than 24 pieces, or deletes a shape that another uses.
 
 ### Proved, for any set and any pins
@@ -45,6 +59,8 @@ has only been tried in Chromium.
   adds a candidate (search.stet).
 - A pin accepts a different shape only if it allows variants and one of the two entries names the other.
 - No piece is both left and right, both top and bottom, or both outside and inside (places.stet).
+- Given a piece's main positions, it gains just what rule 4's "also" columns add, and loses none. Its
+  pin button never offers a position that it only gained (places.stet).
 - Stepping out lists exactly the entries that hold the shape or a linked form of it (steps.stet).
 - Saving or deleting an entry leaves the others as they were, and changes nothing if it's refused
   (characters.stet).
@@ -55,11 +71,11 @@ Searching and stepping can't depend on meanings, since they're given only an `At
 
 ### Only tested
 
-- Which position each piece is in, and that a piece inside another isn't a separate one. The search is
-  also compared with a plain model.
+- Which main positions each piece has, and that a piece inside another isn't a separate one. The
+  positions and the search are each compared with a plain model.
 - Stepping sideways, where the comparison of two shapes is proved but the grouping isn't.
 - The order of each list, the counts on tiles, the lookup, the text format, and that a sound edit is accepted.
-- Everything that's drawn or stored, including the wording for rule 5, Undo, and two tabs at once.
+- Everything that's drawn or stored, including the wording for rule 6, Undo, and two tabs at once.
 
 ### Not checked
 

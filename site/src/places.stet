@@ -23,10 +23,28 @@ pub table Slot | label: Str     | across: Span | down: Span | ring: Ring {
   walled       | "inside"       | :center      | :center    | :inner
   cover        | "outside"      | :all         | :start     | :outer
   covered      | "inside"       | :all         | :end       | :inner
+  roof         | "outside"      | :all         | :start     | :outer
+  roofed       | "inside"       | :all         | :end       | :inner
+  hook         | "outside"      | :all         | :start     | :outer
+  hooked       | "inside"       | :all         | :end       | :inner
   cradle       | "outside"      | :start       | :all       | :outer
   cradled      | "inside"       | :end         | :all       | :inner
   under        | "first layer"  | :all         | :all       | :neither
   over         | "second layer" | :all         | :all       | :neither
+}
+
+// A wrap divides the square mainly in one direction. These say where its parts lie in the other.
+table added_across(slot: Slot) -> Span {
+  :roof or :hooked => :start
+  :covered         => :center
+  :hook or :roofed => :end
+  else             => :all
+}
+
+table added_down(slot: Slot) -> Span {
+  :cradled => :start
+  :cradle  => :end
+  else     => :all
 }
 
 pub table Layout | label: Str                 | slots: List<Slot> {
@@ -41,8 +59,8 @@ pub table Layout | label: Str                 | slots: List<Slot> {
   two_right      | "Two on the right"         | [:left, :top_right, :bottom_right]
   box            | "Boxed in"                 | [:wall, :walled]
   arch           | "Under an arch"            | [:cover, :covered]
-  roof           | "Wrapped from top left"    | [:cover, :covered]
-  hook           | "Wrapped from top right"   | [:cover, :covered]
+  roof           | "Wrapped from top left"    | [:roof, :roofed]
+  hook           | "Wrapped from top right"   | [:hook, :hooked]
   sled           | "Wrapped from bottom left" | [:cradle, :cradled]
   overlay        | "Drawn through each other" | [:under, :over]
 }
@@ -68,9 +86,16 @@ pub Place is Json
 // A route lists the slots to go through, from the whole character down to one of its pieces.
 pub type Route = List<Slot>
 
+pub fn is_at(route: [Slot], place: Place) -> Bool {
+  // What a wrap adds never costs a piece one of its main positions.
+  claim if is_mainly_at(route, place) { result }
+
+  is_mainly_at(route, place) or is_also_at(route, place)
+}
+
 // A piece is on a side only if nothing lies beyond it. So the left half of a right half is in the
 // middle, and one piece can be in two places, as a top left corner is.
-pub fn is_at(route: [Slot], place: Place) -> Bool {
+fn is_mainly_at(route: [Slot], place: Place) -> Bool {
   match place {
     :anywhere => true
     :left => across(route) == :start
@@ -80,6 +105,18 @@ pub fn is_at(route: [Slot], place: Place) -> Bool {
     :middle => across(route) == :center or down(route) == :center
     :outside => route.any(slot => slot.ring == :outer) and not is_wrapped(route)
     :inside => is_wrapped(route)
+  }
+}
+
+// The positions that wraps add, as 辶 is mainly on the left of 道, and also runs along its bottom.
+fn is_also_at(route: [Slot], place: Place) -> Bool {
+  match place {
+    :left => also_across(route) == :start
+    :right => also_across(route) == :end
+    :top => also_down(route) == :start
+    :bottom => also_down(route) == :end
+    :middle => also_across(route) == :center or also_down(route) == :center
+    :anywhere | :outside | :inside => false
   }
 }
 
@@ -106,18 +143,21 @@ pub proof fn wraps_fill_in_a_missing_direction(route: [Slot]) {
   claim is_at(route, :bottom) == (down(route) == :end or (downward and not upward))
   claim is_at(route, :middle)
     == (across(route) == :center or down(route) == :center or centered or (upward and downward))
+  claim every place in [Place.outside, :inside] {
+    is_at(route, place) == is_mainly_at(route, place)
+  }
 }
 
 spec fn is_in(route: [Slot], layout: Layout, part: Int) -> Bool { route.has(layout.slots[part]) }
 
-// One answer to "where is it?", for pinning a piece where it's seen. If the piece's own slot is
-// also true of the whole character, that's the one that a reader expects.
+// One answer to "where is it?", for pinning a piece where it's mainly seen. If the piece's own slot
+// is also true of the whole character, that's the one that a reader expects.
 pub fn place_of(route: [Slot]) -> Place {
-  claim is_at(route, result)
+  claim is_at(route, result) and is_mainly_at(route, result)
 
   likeliest_first = [Place.outside, :inside, :left, :right, :top, :bottom, :middle]
-  true_ones = likeliest_first.filter(place => is_at(route, place))
-  true_ones.first_where(place => is_at(route.last_items(1), place))
+  true_ones = likeliest_first.filter(place => is_mainly_at(route, place))
+  true_ones.first_where(place => is_mainly_at(route.last_items(1), place))
     else true_ones.first()
     else :anywhere
 }
@@ -130,6 +170,15 @@ fn is_wrapped(route: [Slot]) -> Bool { route.any(slot => slot.ring == :inner) }
 fn across(route: [Slot]) -> Span { combined(route.map(slot => slot.across)) }
 
 fn down(route: [Slot]) -> Span { combined(route.map(slot => slot.down)) }
+
+// Wraps add nothing in a direction in which the piece has a main position.
+fn also_across(route: [Slot]) -> Span {
+  if across(route) == :all { combined(route.map(added_across)) } else { :all }
+}
+
+fn also_down(route: [Slot]) -> Span {
+  if down(route) == :all { combined(route.map(added_down)) } else { :all }
+}
 
 fn combined(spans: [Span]) -> Span {
   if spans.has(:center) or (spans.has(:start) and spans.has(:end)) { return :center }

@@ -17,7 +17,7 @@ test "a place is judged against the whole character, at any depth" {
 test "a frame is outside, unless something else wraps it" {
   expect places_of([:wall]) == [:outside]
   expect places_of([:walled]) == [:middle, :inside]
-  expect places_of([:cradle]) == [:left, :outside]
+  expect places_of([:cradle]) == [:left, :bottom, :outside]
   expect places_of([:cover, :covered]) == [:middle, :inside]
   expect places_of([:covered, :cover]) == [:middle, :inside]
 }
@@ -27,6 +27,14 @@ test "a piece is pinned by its most telling place" {
   expect place_of([:bottom, :right]) == :right
   expect place_of([:covered, :left]) == :left and place_of([:right, :left]) == :middle
   expect place_of([:over]) == :anywhere
+}
+
+test "what a wrap adds has no say in the place that a piece is pinned by" {
+  // Each is on the side that its own slot adds, which would otherwise be chosen.
+  expect is_at([:hooked, :roof], :left) and place_of([:hooked, :roof]) == :inside
+  expect is_at([:roofed, :hook], :right) and place_of([:roofed, :hook]) == :inside
+  expect is_at([:bottom, :cradled, :cradle], :bottom)
+    and place_of([:bottom, :cradled, :cradle]) == :inside
 }
 
 test "a piece overlaps itself and what it holds, but not its neighbors" {

@@ -124,7 +124,7 @@ test "what's wrapped is found on the side that's left open, or in the middle of 
   expect_found(atlas, [('ナ', :left), ('口', :right)], "右若")
   expect_found(atlas, [('丁', :right), ('口', :left)], "可奇")
   expect_found(atlas, [('門', :outside), ('日', :middle)], "間闇簡")
-  expect_found(atlas, [('耳', :middle)], "聞")
+  expect_found(atlas, [('耳', :middle)], "聞撮")
   expect_found(atlas, [('己', :top)], "起")
   expect_found(atlas, [('首', :top)], "道導")
 }

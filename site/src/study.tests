@@ -26,7 +26,7 @@ test "pins build the list, once each, and it outlasts them and a reload" {
   expect tab.texts(css(".clues"))
     == ["Found from 木 on the left, 木 on the right, 鬼 at the bottom"]
   tab.click("Pin 鬼 at the bottom")
-  expect tab.texts(css("h1")) == ["鬼"] and glyphs_in(tab, ".candidates") == "魔"
+  expect tab.texts(css("h1")) == ["鬼"] and glyphs_in(tab, ".candidates") == "魅魔"
 }
 
 test "pins that don't lead to a character aren't said to have found it" {
