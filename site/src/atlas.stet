@@ -1,6 +1,6 @@
 // What each character looks like: its parts, their parts, and its variant forms. There are no
 // meanings here, so nothing that's worked out from an Atlas can depend on one.
-import ./places { Layout, Route, Slot }
+import ./places { Layout, Route, Slot, is_within }
 
 // This keeps searches quick. The busiest characters in everyday use have about a dozen.
 pub const max_pieces = 24
@@ -159,5 +159,33 @@ proof fn every_route_is_listed(
 
   if route.size > 0 {
     every_route_is_listed(shapes, whole, pieces, route[..route.size - 1])
+  }
+}
+
+// No shape is inside itself, so neither of two spots that have the same shape is within the other.
+pub proof fn repeats_are_separate(atlas: Atlas, whole: Char, part: Char, a: Route, b: Route) {
+  require glyph_at(atlas.shapes, whole, a) == part and glyph_at(atlas.shapes, whole, b) == part
+  claim if is_within(a, b) { a == b }
+
+  if is_within(a, b) and a.size > b.size {
+    prove a[..b.size] == b
+    a_route_can_be_followed_in_stages(atlas.shapes, whole, a, b.size, part)
+    prove atlas.shapes.has(part)
+    prove atlas.pieces_of(part).has(Piece { glyph: part, route: a[b.size..] })
+  }
+}
+
+proof fn a_route_can_be_followed_in_stages(
+  shapes: Map<Char, Shape>,
+  whole: Char,
+  route: [Slot],
+  stop: Int,
+  holder: Char,
+) {
+  require 0 <= stop <= route.size and glyph_at(shapes, whole, route[..stop]) == holder
+  claim glyph_at(shapes, whole, route) == glyph_at(shapes, holder, route[stop..])
+
+  if stop < route.size {
+    a_route_can_be_followed_in_stages(shapes, whole, route[..route.size - 1], stop, holder)
   }
 }

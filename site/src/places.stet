@@ -163,7 +163,17 @@ pub fn place_of(route: [Slot]) -> Place {
 }
 
 // Two pieces share ink if they're the same piece, or one is inside the other.
-pub fn overlap(a: [Slot], b: [Slot]) -> Bool { a.starts_with(b) or b.starts_with(a) }
+pub fn overlap(a: [Slot], b: [Slot]) -> Bool {
+  // They're separate just when their routes part ways, into different slots of one holder.
+  claim result == not (any depth in 0..min(a.size, b.size) { a[depth] != b[depth] })
+
+  a.starts_with(b) or b.starts_with(a)
+}
+
+// The piece at `inner` is the one at `outer`, or lies inside it at any depth.
+pub spec fn is_within(inner: [Slot], outer: [Slot]) -> Bool {
+  outer.size <= inner.size and (every depth in 0..outer.size { inner[depth] == outer[depth] })
+}
 
 fn is_wrapped(route: [Slot]) -> Bool { route.any(slot => slot.ring == :inner) }
 

@@ -1,7 +1,7 @@
 // Finds the characters that have all of the parts that a reader has pinned.
 import json { Json }
-import ./atlas { Atlas, Piece, glyph_at }
-import ./places { Place, Route, is_at, overlap }
+import ./atlas { Atlas, Piece, glyph_at, repeats_are_separate }
+import ./places { Place, Route, is_at, is_within, overlap }
 
 pub data Pin { glyph: Char, place: Place = :anywhere, takes_variants: Bool = true }
 pub Pin is Json
@@ -149,6 +149,45 @@ pub proof fn two_never_match_one(atlas: Atlas, whole: Char, first: Pin, second: 
   }
 
   claim not is_candidate(atlas, [first, second], whole)
+}
+
+// Nothing is counted for two pins, either by itself or as part of something larger. So 林 and 木
+// together need a third tree.
+pub proof fn no_piece_is_counted_twice(atlas: Atlas, pins: [Pin], found: Match, spot: Route) {
+  require search(atlas, pins).has(found)
+  claim every j in 0..found.pieces.size {
+    every i in 0..j {
+      not (is_within(spot, found.pieces[i].route) and is_within(spot, found.pieces[j].route))
+    }
+  }
+}
+
+// However many pins ask for one part, a match has at least that many of it and its linked forms.
+pub proof fn never_matches_too_few(atlas: Atlas, pins: [Pin], found: Match, part: Char) {
+  require search(atlas, pins).has(found)
+  require every pin in pins { pin.glyph == part }
+
+  spec alike = atlas.pieces_of(found.glyph)
+    .filter(piece => piece.glyph == part or atlas.are_linked(part, piece.glyph))
+  claim pins.size <= alike.size
+
+  pigeonhole(found.pieces, piece => piece, alike)
+}
+
+// Asking for a part twice finds every character that has it in two spots, at whatever depths.
+pub proof fn two_match_two(atlas: Atlas, whole: Char, part: Char, first: Route, second: Route) {
+  require atlas.shapes.get(whole)?.is_only_a_part == false
+  require first != second
+  require glyph_at(atlas.shapes, whole, first) == part
+  require glyph_at(atlas.shapes, whole, second) == part
+  claim is_candidate(atlas, [Pin { glyph: part }, Pin { glyph: part }], whole)
+
+  repeats_are_separate(atlas, whole, part, first, second)
+  repeats_are_separate(atlas, whole, part, second, first)
+  prove is_answer(atlas, [Pin { glyph: part }, Pin { glyph: part }], atlas.pieces_of(whole), [
+    Piece { glyph: part, route: first },
+    Piece { glyph: part, route: second },
+  ])
 }
 
 // Another pin can take candidates away, but never brings a new one.
