@@ -2,6 +2,8 @@
 // that lies several levels down.
 import json { Json }
 
+part position_rules
+
 // The share of one direction that a slot takes up. `start` is the left or the top.
 pub type Span = all | start | center | end
 
@@ -127,33 +129,12 @@ pub proof fn opposite_places_exclude_each_other(route: [Slot]) {
   claim not (is_at(route, :outside) and is_at(route, :inside))
 }
 
-// The wraps around a piece place it in any direction in which nothing else does, however deep it
-// lies. If they disagree, it's in the middle. A layout's first slot is its wrapper.
-pub proof fn wraps_fill_in_a_missing_direction(route: [Slot]) {
-  spec is_open = across(route) == :all
-  spec leftward = is_open and (is_in(route, :roof, 0) or is_in(route, :hook, 1))
-  spec rightward = is_open and (is_in(route, :roof, 1) or is_in(route, :hook, 0))
-  spec centered = (is_open and is_in(route, :arch, 1)) or (leftward and rightward)
-  spec upward = down(route) == :all and is_in(route, :sled, 1)
-  spec downward = down(route) == :all and is_in(route, :sled, 0)
-
-  claim is_at(route, :left) == (across(route) == :start or (leftward and not centered))
-  claim is_at(route, :right) == (across(route) == :end or (rightward and not centered))
-  claim is_at(route, :top) == (down(route) == :start or (upward and not downward))
-  claim is_at(route, :bottom) == (down(route) == :end or (downward and not upward))
-  claim is_at(route, :middle)
-    == (across(route) == :center or down(route) == :center or centered or (upward and downward))
-  claim every place in [Place.outside, :inside] {
-    is_at(route, place) == is_mainly_at(route, place)
-  }
-}
-
-spec fn is_in(route: [Slot], layout: Layout, part: Int) -> Bool { route.has(layout.slots[part]) }
-
 // One answer to "where is it?", for pinning a piece where it's mainly seen. If the piece's own slot
 // is also true of the whole character, that's the one that a reader expects.
 pub fn place_of(route: [Slot]) -> Place {
   claim is_at(route, result) and is_mainly_at(route, result)
+  claim (result == :anywhere)
+    == (every place: Place { place == :anywhere or not is_mainly_at(route, place) })
 
   likeliest_first = [Place.outside, :inside, :left, :right, :top, :bottom, :middle]
   true_ones = likeliest_first.filter(place => is_mainly_at(route, place))
