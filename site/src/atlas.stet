@@ -28,7 +28,12 @@ pub type Atlas { pub readonly shapes: Map<Char, Shape>, pieces: Map<Char, List<P
   claim every glyph, list in @pieces { is_breakdown(@shapes, glyph, list) }
   claim every glyph, shape in @shapes { has_sound_links(@shapes, glyph, shape) }
 
-pub fn Shape.part_in(self, slot: Slot) -> Char? { @parts[try @layout.slots.find(slot)] }
+pub fn Shape.part_in(self, slot: Slot) -> Char? {
+  claim (result is not none) == @layout.slots.has(slot)
+  claim every at, other in @layout.slots { other != slot or result == @parts[at] }
+
+  @parts[try @layout.slots.find(slot)]
+}
 
 // What's found by following a route down from `whole`, if it leads anywhere.
 pub spec fn glyph_at(shapes: Map<Char, Shape>, whole: Char, route: [Slot]) -> Char? {
@@ -187,5 +192,16 @@ proof fn a_route_can_be_followed_in_stages(
 
   if stop < route.size {
     a_route_can_be_followed_in_stages(shapes, whole, route[..route.size - 1], stop, holder)
+  }
+}
+
+pub proof fn main_parts_are_one_step_down(atlas: Atlas, whole: Char, part: Char) {
+  claim if atlas.shapes.get(whole) is some(shape) {
+    shape.parts.has(part)
+      == atlas.pieces_of(whole).any(piece => piece.glyph == part and piece.route.size == 1)
+  }
+
+  if atlas.shapes.get(whole) is some(shape) and shape.parts.find(part) is some(at) {
+    prove atlas.pieces_of(whole).has(Piece { glyph: part, route: [shape.layout.slots[at]] })
   }
 }

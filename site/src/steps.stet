@@ -1,6 +1,6 @@
 // The steps that lead away from a character: out to those that hold it, and sideways to those that
 // differ by one part.
-import ./atlas { Atlas, Piece, Shape }
+import ./atlas { Atlas, Piece, Shape, main_parts_are_one_step_down }
 import ./places { Slot }
 
 // How a shape shows up in a character that holds it.
@@ -27,16 +27,57 @@ pub fn holders(atlas: Atlas, part: Char) -> List<Holder> {
   }
 
   claim every holder in result {
-    holder.count == atlas.pieces_of(holder.glyph).count(piece => is_held(atlas, piece, part))
+    holder.count == atlas.pieces_of(holder.glyph).count(
+      piece => piece.route.size > 0 and (piece.glyph == part or atlas.are_linked(piece.glyph, part))
+    )
   }
+
+  // The headings go by the shape itself, so one that's there only in a linked form is set apart.
+  claim every holder in result { holder.depth == depth_of(atlas, holder.glyph, part) }
+
+  claim result.all_distinct(holder => holder.glyph)
 
   atlas.shapes.keys().filter_map(glyph => as_holder(atlas, glyph, part))
 }
 
 pub fn sideways(atlas: Atlas, glyph: Char) -> List<Swaps> {
+  claim every slot: Slot {
+    every other: Char {
+      result.any(group => group.slot == slot and group.glyphs.has(other))
+        == is_one_swap_away(atlas, glyph, other, slot)
+    }
+  }
+
+  // No heading is repeated or left empty, nothing is listed twice, and no step leads to itself.
+  claim result.all_distinct(group => group.slot)
+  claim every group in result {
+    group.glyphs.size > 0 and group.glyphs.all_distinct(it => it) and not group.glyphs.has(glyph)
+  }
+
   shape = atlas.shapes.get(glyph) else return []
+  prove every slot in shape.layout.slots {
+    every other: Char {
+      swapping(atlas, shape, slot).has(other) == is_one_swap_away(atlas, glyph, other, slot)
+    }
+  }
+
   groups = shape.layout.slots.map(slot => Swaps { slot, glyphs: swapping(atlas, shape, slot) })
   groups.filter(group => not group.glyphs.is_empty())
+}
+
+pub spec fn depth_of(atlas: Atlas, holder: Char, part: Char) -> Depth {
+  if atlas.shapes.get(holder) is some(shape) and shape.parts.has(part) { return :main_part }
+  is_inside = atlas.pieces_of(holder).any(piece => piece.route.size > 0 and piece.glyph == part)
+  if is_inside { :deeper } else { :as_variant }
+}
+
+// They have the same layout, and the same parts in every slot but this one.
+pub spec fn is_one_swap_away(atlas: Atlas, from: Char, to: Char, changed: Slot) -> Bool {
+  a = atlas.shapes.get(from) else return false
+  b = atlas.shapes.get(to) else return false
+  a.layout == b.layout
+    and a.layout.slots.has(changed)
+    and (every at, slot in a.layout.slots { (a.parts[at] != b.parts[at]) == (slot == changed) })
 }
 
 fn is_held(atlas: Atlas, piece: Piece, part: Char) -> Bool {
@@ -44,6 +85,12 @@ fn is_held(atlas: Atlas, piece: Piece, part: Char) -> Bool {
 }
 
 fn as_holder(atlas: Atlas, glyph: Char, part: Char) -> Holder? {
+  claim if result is some(holder) {
+    holder.glyph == glyph
+      and (not atlas.shapes.has(glyph) or holder.depth == depth_of(atlas, glyph, part))
+  }
+
+  proof main_parts_are_one_step_down(atlas, glyph, part)
   pieces = atlas.pieces_of(glyph)
   count = pieces.count(piece => is_held(atlas, piece, part))
   if count == 0 { return none }
@@ -66,6 +113,9 @@ fn swapping(atlas: Atlas, shape: Shape, changed: Slot) -> List<Char> {
           (other.part_in(slot) != shape.part_in(slot)) == (slot == changed)
         }))
   }
+
+  claim every glyph in result { atlas.shapes.has(glyph) }
+  claim result.all_distinct(it => it)
 
   atlas.shapes.keys().filter(glyph => differs_only_in(shape, atlas.shapes[glyph], changed))
 }
