@@ -28,6 +28,10 @@ pub spec fn is_candidate(atlas: Atlas, pins: [Pin], glyph: Char) -> Bool {
     and (any chosen: List<Piece> { is_answer(atlas, pins, atlas.pieces_of(glyph), chosen) })
 }
 
+pub spec fn candidate_count(atlas: Atlas, pins: [Pin]) -> Int {
+  atlas.shapes.keys().count(glyph => is_candidate(atlas, pins, glyph))
+}
+
 // The characters that have the least left over come first.
 pub fn search(atlas: Atlas, pins: [Pin]) -> List<Match> {
   claim every glyph: Char {
@@ -38,20 +42,35 @@ pub fn search(atlas: Atlas, pins: [Pin]) -> List<Match> {
     is_answer(atlas, pins, atlas.pieces_of(found.glyph), found.pieces)
   }
 
+  claim result.all_distinct(found => found.glyph)
+  claim result.size == candidate_count(atlas, pins)
+  claim every i in 1..result.size {
+    atlas.pieces_of(result[i - 1].glyph).size <= atlas.pieces_of(result[i].glyph).size
+  }
+
   matches = atlas.shapes.keys().filter_map(glyph => match_of(atlas, pins, glyph))
   matches.sorted_by(found => atlas.pieces_of(found.glyph).size)
 }
 
 // The parts that would still leave a candidate, with those that leave the most first.
 pub fn next_parts(atlas: Atlas, pins: [Pin]) -> List<NextPart> {
-  linked = atlas.shapes.keys().filter(glyph => atlas.shapes[glyph].variant_of is not none)
-  var remaining = Map<Char, Int>()
-  for found in search(atlas, pins) {
-    for glyph in shapes_in(atlas, found.glyph, linked) {
-      if match_of(atlas, pins + [Pin { glyph }], found.glyph) is not none {
-        remaining.get_or_insert(glyph, 0) += 1
-      }
-    }
+  claim every glyph: Char {
+    result.any(part => part.glyph == glyph) == (candidate_count(atlas, pins + [Pin { glyph }]) > 0)
+  }
+
+  claim every part in result {
+    part.remaining == candidate_count(atlas, pins + [Pin { glyph: part.glyph }])
+  }
+
+  claim result.all_distinct(part => part.glyph)
+  claim every i in 1..result.size { result[i - 1].remaining >= result[i].remaining }
+
+  matches = search(atlas, pins)
+  remaining = count_by_next_part(atlas, pins, matches)
+  prove every glyph: Char {
+    (remaining.get(glyph) else 0) == candidate_count(atlas, pins + [Pin { glyph }])
+  } by {
+    only_matches_can_remain(atlas, pins, matches, glyph)
   }
 
   remaining
@@ -59,17 +78,85 @@ pub fn next_parts(atlas: Atlas, pins: [Pin]) -> List<NextPart> {
     .sorted_by(it => -it.remaining)
 }
 
+// `whole` would be a candidate if `part` were pinned too.
+spec fn remains(atlas: Atlas, pins: [Pin], part: Char, whole: Char) -> Bool {
+  opaque
+  is_candidate(atlas, pins + [Pin { glyph: part }], whole)
+}
+
+fn count_by_next_part(atlas: Atlas, pins: [Pin], matches: [Match]) -> Map<Char, Int> {
+  claim every _, count in result { count > 0 }
+  claim every part: Char {
+    (result.get(part) else 0) == matches.count(found => remains(atlas, pins, part, found.glyph))
+  }
+
+  linked = atlas.shapes.keys().filter(glyph => atlas.shapes[glyph].variant_of is not none)
+  var remaining = Map<Char, Int>()
+  for at, found in matches {
+    invariant every _, count in remaining { count > 0 }
+    invariant every part: Char {
+      (remaining.get(part) else 0)
+        == matches[..at].count(done => remains(atlas, pins, part, done.glyph))
+    }
+
+    shapes = shapes_in(atlas, found.glyph, linked)
+    prove every part: Char {
+      shapes.has(part) or not remains(atlas, pins, part, found.glyph)
+    } by {
+      a_next_part_fits_a_piece(atlas, pins, part, found.glyph)
+    }
+
+    spec before = remaining
+    for glyph in shapes {
+      invariant every _, count in remaining { count > 0 }
+      invariant every part: Char {
+        is_done = shapes.has(part) and not _rest.has(part)
+        (remaining.get(part) else 0)
+          == (before.get(part) else 0) + Int(is_done and remains(atlas, pins, part, found.glyph))
+      }
+
+      if match_of(atlas, pins + [Pin { glyph }], found.glyph) is not none {
+        remaining.get_or_insert(glyph, 0) += 1
+      }
+    }
+  }
+
+  remaining
+}
+
 // Every glyph that a pin could have and match something in this character. `linked` lists the
 // shapes that name a variant, which saves going through the whole set for each piece.
 fn shapes_in(atlas: Atlas, whole: Char, linked: [Char]) -> Set<Char> {
+  proved require every glyph, shape in atlas.shapes {
+    shape.variant_of is none or linked.has(glyph)
+  }
+
+  claim every piece in atlas.pieces_of(whole) { has_forms_of(atlas, result, piece.glyph) }
+
   var glyphs = Set<Char>()
-  for piece in atlas.pieces_of(whole) {
+  for at, piece in atlas.pieces_of(whole) {
+    invariant every done in atlas.pieces_of(whole)[..at] { has_forms_of(atlas, glyphs, done.glyph) }
+
     glyphs.add(piece.glyph)
     if atlas.shapes[piece.glyph].variant_of is some(base) { glyphs.add(base) }
-    for form in linked.filter(other => atlas.are_linked(other, piece.glyph)) { glyphs.add(form) }
+    spec before = glyphs
+    forms = linked.filter(other => atlas.are_linked(other, piece.glyph))
+    for next, form in forms {
+      invariant every glyph: Char {
+        glyphs.has(glyph) == (before.has(glyph) or forms[..next].has(glyph))
+      }
+
+      glyphs.add(form)
+    }
   }
 
   glyphs
+}
+
+spec fn has_forms_of(atlas: Atlas, glyphs: Set<Char>, shape: Char) -> Bool {
+  every form: Char {
+    glyphs.has(form) or (form != shape and not atlas.are_linked(form, shape))
+  }
 }
 
 pub fn fits(atlas: Atlas, pin: Pin, piece: Piece) -> Bool {
@@ -204,4 +291,39 @@ pub proof fn a_pin_only_narrows(atlas: Atlas, pins: [Pin], pin: Pin, glyph: Char
       prove is_answer(atlas, pins, pieces, chosen[..pins.size])
     }
   }
+}
+
+proof fn a_next_part_fits_a_piece(atlas: Atlas, pins: [Pin], part: Char, whole: Char) {
+  claim if remains(atlas, pins, part, whole) {
+    any piece in atlas.pieces_of(whole) {
+      piece.glyph == part or atlas.are_linked(part, piece.glyph)
+    }
+  }
+
+  prove every chosen: List<Piece> {
+    if is_answer(atlas, pins + [Pin { glyph: part }], atlas.pieces_of(whole), chosen) {
+      atlas.pieces_of(whole).has(chosen[pins.size])
+        and fits(atlas, Pin { glyph: part }, chosen[pins.size])
+    }
+  }
+}
+
+// Counting among today's matches gives the same number as searching the whole set again.
+proof fn only_matches_can_remain(atlas: Atlas, pins: [Pin], matches: [Match], part: Char) {
+  require matches.all_distinct(found => found.glyph)
+  require every glyph: Char {
+    matches.any(found => found.glyph == glyph) == is_candidate(atlas, pins, glyph)
+  }
+
+  claim matches.count(found => remains(atlas, pins, part, found.glyph))
+    == candidate_count(atlas, pins + [Pin { glyph: part }])
+
+  among_matches = matches.filter(found => remains(atlas, pins, part, found.glyph))
+  among_all = atlas.shapes.keys().filter(glyph => remains(atlas, pins, part, glyph))
+  prove every glyph in among_all { is_candidate(atlas, pins, glyph) } by {
+    a_pin_only_narrows(atlas, pins, Pin { glyph: part }, glyph)
+  }
+
+  pigeonhole(among_matches, found => found.glyph, among_all)
+  pigeonhole(among_all, glyph => glyph, among_matches.map(found => found.glyph))
 }
