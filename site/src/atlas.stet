@@ -26,6 +26,7 @@ pub type Flaw =
 pub type Atlas { pub readonly shapes: Map<Char, Shape>, pieces: Map<Char, List<Piece>> }
   claim every glyph, _ in @shapes { @pieces.has(glyph) }
   claim every glyph, list in @pieces { is_breakdown(@shapes, glyph, list) }
+  claim every _, list in @pieces { list.size <= max_pieces and list.all_distinct(it => it) }
   claim every glyph, shape in @shapes { has_sound_links(@shapes, glyph, shape) }
 
 pub fn Shape.part_in(self, slot: Slot) -> Char? {
@@ -54,8 +55,21 @@ spec fn has_sound_links(shapes: Map<Char, Shape>, glyph: Char, shape: Shape) -> 
     and (if shape.variant_of is some(other) { other != glyph and shapes.has(other) } else { true })
 }
 
+// It isn't inside itself, and has at most 24 pieces. The number is the rule's, and not max_pieces.
+pub spec fn comes_apart(shapes: Map<Char, Shape>, whole: Char) -> Bool {
+  any pieces: List<Piece> { pieces.size <= 24 and is_breakdown(shapes, whole, pieces) }
+}
+
+// All that's asked of a set.
+pub spec fn is_sound(shapes: Map<Char, Shape>) -> Bool {
+  every glyph, shape in shapes {
+    has_sound_links(shapes, glyph, shape) and comes_apart(shapes, glyph)
+  }
+}
+
 pub fn Atlas.of(take shapes: Map<Char, Shape>) -> Atlas {
-  claim if succeeds { result.shapes == shapes }
+  claim succeeds == is_sound(shapes)
+  claim if succeeds { identical(result.shapes, shapes) }
 
   var pieces = Map<Char, List<Piece>>()
   for glyph, shape in shapes {
@@ -69,6 +83,7 @@ pub fn Atlas.of(take shapes: Map<Char, Shape>) -> Atlas {
 // The character itself and all that's inside it, outermost first. An unknown one has no pieces.
 pub fn Atlas.pieces_of(self, glyph: Char) -> [Piece] {
   claim if @shapes.has(glyph) { is_breakdown(@shapes, glyph, result) }
+  claim result.size <= 24 and result.all_distinct(it => it)
 
   list = @pieces.get(glyph) else return []
   list
@@ -105,7 +120,9 @@ fn check_links(shapes: Map<Char, Shape>, glyph: Char, shape: Shape) {
 
 // Opens each piece in turn, and adds its parts to the end of the list.
 pub fn take_apart(shapes: Map<Char, Shape>, whole: Char) -> List<Piece> {
+  claim succeeds == comes_apart(shapes, whole)
   claim if succeeds { is_breakdown(shapes, whole, result) }
+  claim if succeeds { result.size <= max_pieces and result.all_distinct(it => it) }
 
   var pieces: List<Piece> = [Piece { glyph: whole, route: [] }]
   var opened = 0
@@ -113,12 +130,23 @@ pub fn take_apart(shapes: Map<Char, Shape>, whole: Char) -> List<Piece> {
     invariant every piece in pieces { glyph_at(shapes, whole, piece.route) == piece.glyph }
     invariant every piece in pieces { piece.route.is_empty() or piece.glyph != whole }
 
+    invariant pieces.size <= max_pieces and pieces.all_distinct(it => it)
+
+    // No piece is listed before its holder has been opened, so opening one adds only new pieces.
+    invariant every piece in pieces {
+      piece.route.is_empty()
+        or (any holder in pieces[..opened] { is_part_of(shapes, piece, holder) })
+    }
+
     // When the loop ends every piece has been opened, which is what the lemma below needs.
     invariant every holder in pieces[..opened] { has_parts_of(shapes, pieces, holder) }
 
     parts = parts_of(shapes, pieces[opened])
+    prove every part in parts { glyph_at(shapes, whole, part.route) == part.glyph }
+    prove every part in parts { not pieces.has(part) }
     if parts.any(part => part.glyph == whole) { fail Flaw.inside_itself(whole) }
     pieces.append(parts)
+    proof no_breakdown_is_shorter(shapes, whole, pieces)
     if pieces.size > max_pieces { fail Flaw.too_many_pieces(whole) }
     opened += 1
   }
@@ -134,6 +162,7 @@ pub fn take_apart(shapes: Map<Char, Shape>, whole: Char) -> List<Piece> {
 
 fn parts_of(shapes: Map<Char, Shape>, holder: Piece) -> List<Piece> {
   claim every piece: Piece { result.has(piece) == is_part_of(shapes, piece, holder) }
+  claim result.all_distinct(it => it)
 
   shape = shapes.get(holder.glyph) else return []
   shape.layout.slots.filter_map(slot => {
@@ -203,5 +232,17 @@ pub proof fn main_parts_are_one_step_down(atlas: Atlas, whole: Char, part: Char)
 
   if atlas.shapes.get(whole) is some(shape) and shape.parts.find(part) is some(at) {
     prove atlas.pieces_of(whole).has(Piece { glyph: part, route: [shape.layout.slots[at]] })
+  }
+}
+
+proof fn no_breakdown_is_shorter(shapes: Map<Char, Shape>, whole: Char, pieces: [Piece]) {
+  require pieces.all_distinct(it => it)
+  require every piece in pieces { glyph_at(shapes, whole, piece.route) == piece.glyph }
+  claim if comes_apart(shapes, whole) { pieces.size <= 24 }
+
+  prove every all: List<Piece> {
+    if is_breakdown(shapes, whole, all) { pieces.size <= all.size }
+  } by {
+    pigeonhole(pieces, it => it, all)
   }
 }

@@ -52,3 +52,14 @@ test "a character with too many pieces is refused" {
   rows.push(('f', beside('e', 'a')))
   expect Atlas.of(shapes_of(rows)) fails Flaw.too_many_pieces('f')
 }
+
+test "a character with exactly 24 pieces is accepted" {
+  atlas = Atlas.of(shapes_of([
+    ('a', Shape {}),
+    ('b', beside('a', 'a')),
+    ('c', beside('b', 'b')),
+    ('d', beside('c', 'c')),
+    ('e', Shape { layout: :beside3, parts: ['d', 'c', 'a'] }),
+  ]))
+  expect atlas.pieces_of('e').size == 24
+}
