@@ -246,3 +246,49 @@ proof fn no_breakdown_is_shorter(shapes: Map<Char, Shape>, whole: Char, pieces: 
     pigeonhole(pieces, it => it, all)
   }
 }
+
+// Each shape has no parts, or is as it was in a sound set.
+pub spec fn adds_no_parts(before: Map<Char, Shape>, after: Map<Char, Shape>) -> Bool {
+  every glyph, shape in after {
+    has_sound_links(after, glyph, shape) and (shape.parts.is_empty() or before.get(glyph) == shape)
+  }
+}
+
+pub proof fn sound_if_it_adds_no_parts(atlas: Atlas, shapes: Map<Char, Shape>) {
+  claim if adds_no_parts(atlas.shapes, shapes) { is_sound(shapes) }
+
+  if adds_no_parts(atlas.shapes, shapes) {
+    prove every whole, _ in shapes { comes_apart(shapes, whole) } by {
+      pieces = if atlas.shapes.has(whole) {
+        atlas.pieces_of(whole)
+      } else {
+        [Piece { glyph: whole, route: [] }]
+      }
+
+      kept = pieces.filter(piece => glyph_at(shapes, whole, piece.route) == piece.glyph)
+      prove every piece: Piece {
+        pieces.has(piece) or glyph_at(shapes, whole, piece.route) != piece.glyph
+      } by {
+        no_route_is_new(atlas.shapes, shapes, whole, piece.route)
+      }
+
+      prove kept.size <= 24 and is_breakdown(shapes, whole, kept)
+    }
+  }
+}
+
+proof fn no_route_is_new(
+  before: Map<Char, Shape>,
+  after: Map<Char, Shape>,
+  whole: Char,
+  route: [Slot],
+) {
+  require adds_no_parts(before, after)
+  claim if glyph_at(after, whole, route) is some(glyph) {
+    glyph_at(before, whole, route) == glyph and (route.is_empty() or before.has(whole))
+  }
+
+  if route.size > 0 {
+    no_route_is_new(before, after, whole, route[..route.size - 1])
+  }
+}

@@ -1,5 +1,5 @@
 // The editable set: an Atlas of shapes, and beside it what each character means.
-import ./atlas { Atlas, Flaw, Shape, take_apart }
+import ./atlas { Atlas, Flaw, Shape, is_sound, sound_if_it_adds_no_parts, take_apart }
 
 // A set is saved with one entry to a line and bars between the fields, so no field may hold either.
 pub type Words = Text where not it.has('|') and not it.has('\n')
@@ -12,10 +12,19 @@ pub data Entry { key glyph: Char, shape: Shape = Shape {}, gloss: Gloss = Gloss 
 pub type Refusal = listed_twice(glyph: Char) | still_used(glyph: Char, by: Char)
 
 pub type Characters { pub readonly atlas: Atlas, glosses: Map<Char, Gloss> }
+  claim every glyph: Char { @glosses.has(glyph) == @atlas.shapes.has(glyph) }
 
 pub fn Characters.of(entries: [Entry]) -> Characters fails Flaw | Refusal {
+  claim if succeeds { result.entries() == entries }
+
   var shapes = Map<Char, Shape>(), glosses = Map<Char, Gloss>()
-  for entry in entries {
+  for at, entry in entries {
+    invariant shapes.keys() == entries[..at].map(done => done.glyph)
+    invariant every glyph: Char { glosses.has(glyph) == shapes.has(glyph) }
+    invariant every done in entries[..at] {
+      shapes.get(done.glyph) == done.shape and glosses.get(done.glyph) == done.gloss
+    }
+
     if shapes.has(entry.glyph) { fail Refusal.listed_twice(entry.glyph) }
     shapes[entry.glyph] = entry.shape
     glosses[entry.glyph] = entry.gloss
@@ -27,20 +36,31 @@ pub fn Characters.of(entries: [Entry]) -> Characters fails Flaw | Refusal {
 pub fn Characters.has(self, glyph: Char) -> Bool { @atlas.shapes.has(glyph) }
 
 pub fn Characters.entry(self, glyph: Char) -> Entry? {
+  claim (result is not none) == @atlas.shapes.has(glyph)
+  claim if result is some(entry) { entry.glyph == glyph and entry.shape == @atlas.shapes[glyph] }
+
   Entry { glyph, shape: try @atlas.shapes.get(glyph), gloss: try @glosses.get(glyph) }
 }
 
 pub fn Characters.entries(self) -> List<Entry> {
+  claim result.size == @atlas.shapes.size
+  claim every at, glyph in @atlas.shapes.keys() { @entry(glyph) == result[at] }
+
   @atlas.shapes.keys().filter_map(glyph => @entry(glyph))
 }
 
 // Adds the entry, or replaces the one that has its glyph. If it's refused, nothing changes.
 pub fn Characters.save(edit self, entry: Entry) fails Flaw {
+  claim succeeds == is_sound(with_shape(old @atlas.shapes, entry))
+
+  // Rewording an entry is never refused, and nor is a plain shape, with no parts or link.
+  claim if old @entry(entry.glyph)?.shape == entry.shape { succeeds }
+  claim if entry.shape.parts.is_empty() and entry.shape.variant_of is none { succeeds }
   claim if fails { identical(self, old self) } else { @entry(entry.glyph) == entry }
   claim every other: Char { other == entry.glyph or @entry(other) == old @entry(other) }
 
-  var shapes = copy @atlas.shapes
-  shapes[entry.glyph] = entry.shape
+  shapes = with_shape(@atlas.shapes, entry)
+  proof sound_if_it_adds_no_parts(@atlas, shapes)
 
   // Any new loop goes through this entry, so trying it first puts the blame in the right place.
   _ = take_apart(shapes, entry.glyph)
@@ -48,7 +68,21 @@ pub fn Characters.save(edit self, entry: Entry) fails Flaw {
   @glosses[entry.glyph] = entry.gloss
 }
 
+fn with_shape(take shapes: Map<Char, Shape>, entry: Entry) -> Map<Char, Shape> {
+  claim result.get(entry.glyph) == entry.shape
+  claim every other: Char {
+    other == entry.glyph or result.get(other) == (old shapes).get(other)
+  }
+
+  shapes[entry.glyph] = entry.shape
+  shapes
+}
+
 pub fn Characters.remove(edit self, glyph: Char) fails Flaw | Refusal {
+  claim fails == (any other, shape in old @atlas.shapes {
+    other != glyph and (shape.parts.has(glyph) or shape.variant_of == glyph)
+  })
+
   claim if fails { identical(self, old self) } else { not @has(glyph) }
   claim every other: Char { other == glyph or @entry(other) == old @entry(other) }
 
@@ -58,6 +92,7 @@ pub fn Characters.remove(edit self, glyph: Char) fails Flaw | Refusal {
     if shape.parts.has(glyph) or shape.variant_of == glyph { fail Refusal.still_used(glyph, other) }
   }
 
+  proof sound_if_it_adds_no_parts(@atlas, shapes)
   @atlas = Atlas.of(shapes)
   @glosses.retain((other, _) => other != glyph)
 }
