@@ -1,4 +1,5 @@
-import ./set_file { read_set }
+import ./places { Layout }
+import ./set_file { read_set, write_set }
 
 const sample = "森 | stack 木林\n林 | beside 木木\n木\n人\n*亻 |||| 人"
 
@@ -20,4 +21,76 @@ test "a shape can be removed only once nothing holds it or links to it" {
   expect set.remove('人') fails Refusal.still_used('人', '亻')
   for glyph in ['森', '林', '亻', '人'] { set.remove(glyph) }
   expect set.entries() == [Entry { glyph: '木' }]
+}
+
+// With so few glyphs, edits often name each other. They're mostly sound, so that sets grow deep.
+const glyphs: List<Char> = ['一', '二', '三', '四', '𠮟']
+
+type Pick = Int where 0 <= it < 5
+
+type Edit =
+  | save(glyph: Pick, layout: Layout, parts: [Pick; 3], variant_of: Pick?, is_only_a_part: Bool)
+  | build_on_the_last(glyph: Pick, layout: Layout)
+  | remove(glyph: Pick)
+
+// It counts down from the character, and gives up deeper than a set without loops can go.
+fn model_size(model: [Entry], glyph: Char, depth: Int) -> Int {
+  entry = model.first_where(it => it.glyph == glyph) else return 1000
+  if depth > glyphs.size { return 1000 }
+  1 + entry.shape.parts.sum(part => model_size(model, part, depth + 1))
+}
+
+fn model_is_sound(model: [Entry]) -> Bool {
+  model.all(entry => {
+    link = entry.shape.variant_of
+    model_size(model, entry.glyph, 0) <= 24
+      and (link is none or model.any(other => other != entry and link == other.glyph))
+  })
+}
+
+fn entry_for(change: Edit, meaning: Words) -> Entry {
+  gloss = Gloss { meaning }
+  match change {
+    :save(glyph, layout, picks, link, is_only_a_part) => {
+      parts = picks[..layout.slots.size].map(pick => glyphs[pick])
+      variant_of = link.map(pick => glyphs[pick])
+      Entry {
+        glyph: glyphs[glyph],
+        shape: Shape { layout, parts, variant_of, is_only_a_part },
+        gloss,
+      }
+    }
+    :build_on_the_last(glyph, layout) => {
+      parts = layout.slots.map(_ => glyphs[max(glyph - 1, 0)])
+      Entry { glyph: glyphs[glyph], shape: Shape { layout, parts }, gloss }
+    }
+    :remove(glyph) => Entry { glyph: glyphs[glyph] }
+  }
+}
+
+// As on the page, the set is read from its text before each edit, and written again after it.
+test "any run of edits agrees with a plain list, and outlasts being saved" (changes: List<Edit>) {
+  var model = glyphs.map(glyph => Entry { glyph })
+  var text = write_set(Characters.of(model))
+  for turn, change in changes {
+    entry = entry_for(change, "edit {turn}")
+    var wanted = copy model
+    match (change, model.find_where(it => it.glyph == entry.glyph)) {
+      (:remove(_), _) => wanted.retain(it => it.glyph != entry.glyph)
+      (_, some(at)) => wanted[at] = entry
+      (_, none) => wanted.push(entry)
+    }
+
+    var set = read_set(text), is_accepted = true
+    {
+      if change is :remove(_) { set.remove(entry.glyph) } else { set.save(entry) }
+    } catch _ {
+      is_accepted = false
+    }
+
+    expect is_accepted == model_is_sound(wanted)
+    if is_accepted { model = wanted }
+    text = write_set(set)
+    expect read_set(text).entries() == model
+  }
 }

@@ -1,3 +1,4 @@
+import ./set_file { write_set }
 import ./starter { starter_set }
 
 const apricot = EntryDraft {
@@ -26,4 +27,38 @@ test "each slip is refused" {
   expect EntryDraft { ..apricot, layout: :stack3 }.entry() fails Problem {
     message: "Choose one character for the bottom part.",
   }
+}
+
+// An entry that saved but didn't read back would cost the reader all of her edits.
+test "whatever the form accepts reads back from the saved text" (typed: EntryDraft) {
+  draft = EntryDraft { ..typed, glyph: "杏", parts: ["木", "木", "木"], variant_of: "" }
+  entry = draft.entry() catch _ { return }
+  var set = read_set("木")
+  set.save(entry)
+  expect read_set(write_set(set)).entries() == set.entries()
+}
+
+test "each character that the form accepts reads back, as an entry, a part and a link" {
+  set_time_limit(2m)
+  for code in 0..=0x10ffff {
+    glyph = read_glyph("{Char.of(code) else continue}") else continue
+    shape = Shape { layout: :beside, parts: [glyph, glyph], variant_of: glyph }
+    entries = [Entry { glyph }, Entry { glyph: if glyph == '林' { '森' } else { '林' }, shape }]
+    expect read_set(write_set(Characters.of(entries))).entries() == entries
+  }
+}
+
+fn why_refused(text: Str) -> Text {
+  _ = read_set_or_explain(text) catch problem { return problem.message }
+  "It was accepted."
+}
+
+test why_refused {
+  "木\n木"               => "木 is in the set already."
+  "林 | beside 木木"     => "林 needs 木, which isn't in the set. Add that first."
+  "氵 |||| 水"           => "氵 is linked to 水, which isn't in the set. Add that first."
+  "水 |||| 水"           => "水 can't be a variant of itself."
+  "木\n林 | beside 木林" => "林 would be inside itself."
+  "一\n二 | stack3 一一一\n三 | stack3 二二二\n四 | stack 三三" => "四 would have more than 24 pieces."
+  "# Just a comment."    => "That isn't a UTF-8 text with entries in it."
 }
