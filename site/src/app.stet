@@ -19,6 +19,21 @@ with Fonts = BrowserFonts {}
 
 const config = site.Config { base: "./" }
 
+// Replacing or resetting the set loses the reader's edits, so each has to follow a yes.
+claim before library.replace_with(_) { dialog.confirm returned true }
+claim before library.reset() { dialog.confirm returned true }
+
+// Nothing goes around them. The first four write the set, and the rest have slots of their own.
+claim never uses Storage.set except [
+  library.save,
+  library.remove,
+  library.replace_with,
+  library.reset,
+  desk.change,
+  practice.go_to_next,
+  practice.set_hidden,
+]
+
 view Page() {
   <title>"{address.focus} · Characters Inside Characters"</title>
   <header class="masthead">

@@ -15,42 +15,46 @@ pub live study_count = @parts.size + @kept.size
 pub live candidates = if @pins.is_empty() { [] } else { search(library.set.atlas, @pins) }
 
 pub fn pin(glyph: Char, place: Place = :anywhere) {
-  if not @saved.change(it => it.pin(Pin { glyph, place })) {
+  if not change(it => it.pin(Pin { glyph, place })) {
     toasts.show("There's room for {max_pins} pins. Take one out first.", kind: :warning)
   }
 }
 
 pub fn adjust(index: Int, seen: Pin, place: Place, takes_variants: Bool) {
-  @saved.change(it => it.adjust(index, seen, place, takes_variants))
+  change(it => it.adjust(index, seen, place, takes_variants))
 }
 
-pub fn unpin(index: Int, seen: Pin) { @saved.change(it => it.unpin(index, seen)) }
+pub fn unpin(index: Int, seen: Pin) { change(it => it.unpin(index, seen)) }
 
-pub fn clear_pins() { @saved.change(it => it.clear_pins()) }
+pub fn clear_pins() { change(it => it.clear_pins()) }
 
-pub fn forget_places() { @saved.change(it => it.forget_places()) }
+pub fn forget_places() { change(it => it.forget_places()) }
 
 // The pins are noted with the character only if they really lead to it.
 pub fn keep(glyph: Char) {
   clues = if @candidates.any(found => found.glyph == glyph) { copy @pins } else { [] }
-  @saved.change(it => it.keep(glyph, clues))
+  change(it => it.keep(glyph, clues))
 }
 
 pub action drop_kept(glyph: Char) {
   overlap if running
 
   clues = copy (@kept.get(glyph) else return)
-  @saved.change(it => it.drop_kept(glyph))
-  if await offer_undo(glyph) { @saved.change(it => it.keep(glyph, clues)) }
+  change(it => it.drop_kept(glyph))
+  if await offer_undo(glyph) { change(it => it.keep(glyph, clues)) }
 }
 
 pub action drop_part(glyph: Char) {
   overlap if running
 
   place = copy (@parts.get(glyph) else return)
-  @saved.change(it => it.drop_part(glyph))
-  if await offer_undo(glyph) { @saved.change(it => it.restore_part(glyph, place)) }
+  change(it => it.drop_part(glyph))
+  if await offer_undo(glyph) { change(it => it.restore_part(glyph, place)) }
 }
+
+// app.stet lists each function that may save, so every change to the notebook goes through this
+// one.
+fn change<R: Owned>(make_change: pure fn(edit Notebook) -> R) -> R { @saved.change(make_change) }
 
 fn offer_undo(glyph: Char) -> Bool {
   await toasts.show_with_button("{glyph} is off your study list.", "Undo")

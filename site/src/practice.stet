@@ -26,11 +26,13 @@ fn go_to_next() {
   desk.clear_pins()
 }
 
+fn set_hidden(hidden: Bool) { @is_hidden.set(hidden) }
+
 pub view Practice() {
   current = @riddle else return
 
   if @is_hidden.value {
-    <button class="ghost small reopen" on.click={@is_hidden.set(false)}>
+    <button class="ghost small reopen" on.click={set_hidden(false)}>
       <Icon name={icons.message_circle}/>"Practice with a word from a manga"
     </button>
   } else {
@@ -71,7 +73,7 @@ view Caption(riddle: Riddle) {
       <button class="small" data-tip="This clears your pins" on.click={go_to_next()}>
         "Next word"
       </button>
-      <button class="small ghost" on.click={@is_hidden.set(true)}>"Hide"</button>
+      <button class="small ghost" on.click={set_hidden(true)}>"Hide"</button>
     </div>
   </div>
 }

@@ -50,3 +50,18 @@ test "a reset brings back the starter set, and leaves the study list" {
   expect size_shown(tab) == "508 characters and 59 other parts" and tab.is_disabled("Reset")
   expect tab.count(css(".alert")) == 0 and tab.texts(css("nav .badge")) == ["1"]
 }
+
+test "a reset that's canceled or dismissed keeps the edits" {
+  tab = open_tab("/?screen=set")
+  open_file(tab, small_set)
+  tab.click("Use the file")
+  tab.click("Reset")
+  tab.click("Cancel")
+  tab.click("Reset")
+  expect tab.is_visible(
+    "Any edits that you haven't downloaded will be lost. Your study list stays."
+  )
+  tab.press("escape")
+  tab.reload()
+  expect size_shown(tab) == "2 characters and 1 other part"
+}
