@@ -7,8 +7,8 @@ import ./desk
 import ./entry_form { begin_adding, begin_changing }
 import ./library
 import ./places { Slot, place_of }
-import ./steps { Depth, Swaps }
-import ./tiles { Glyph, Mark, PlaceIcon, ShapeCaution, Tile }
+import ./steps { Depth, Holder, Swaps }
+import ./tiles { Cautioned, Glyph, LookalikeTile, Lookalikes, Mark, PieceTile, PlaceIcon }
 
 var trail = List<Char>()
 
@@ -130,9 +130,9 @@ view Branch(piece: Piece, slot: Slot) {
 
   <div class="piece" class.matched={@matched.has(piece)}>
     <span class="slot"><PlaceIcon place={place_of([slot])}/>{slot.label}</span>
-    <Tile glyph={piece.glyph}>
+    <PieceTile piece={piece}>
       if @matched.has(piece) { <Mark><Icon name={icons.check}/></Mark> }
-    </Tile>
+    </PieceTile>
     <button
       class="plain"
       aria-label={@pin_label}
@@ -152,26 +152,31 @@ view StepOut(glyph: Char) {
       <h2><Icon name={icons.zoom_out}/>"Step out"</h2>
       <p>"Characters that have "<Glyph glyph={glyph}/>" somewhere inside them."</p>
     </hgroup>
-    for depth in Depth.all {
-      group = @holders.filter(holder => holder.depth == depth)
-      if group.is_empty() { continue }
-      <h3>{depth.heading}</h3>
-      <ul class="tiles {depth.name}">
-        for holder in group {
-          <li>
-            <Tile glyph={holder.glyph}>
-              if holder.count > 1 { <Mark>"×{holder.count}"</Mark> }
-            </Tile>
-          </li>
-        }
-      </ul>
-    }
     if @holders.is_empty() {
       <p class="leaf">"Nothing in this set holds it."</p>
     } else {
-      <ShapeCaution/>
+      <Lookalikes>
+        view lists(cautioned) { <HolderGroups holders={@holders} cautioned={cautioned}/> }
+      </Lookalikes>
     }
   </section>
+}
+
+view HolderGroups(holders: [Holder], cautioned: Cautioned) {
+  for depth in Depth.all {
+    group = holders.filter(holder => holder.depth == depth)
+    if group.is_empty() { continue }
+    <h3>{depth.heading}</h3>
+    <ul class="tiles {depth.name}">
+      for holder in group {
+        <li>
+          <LookalikeTile glyph={holder.glyph} cautioned={cautioned}>
+            if holder.count > 1 { <Mark>"×{holder.count}"</Mark> }
+          </LookalikeTile>
+        </li>
+      }
+    </ul>
+  }
 }
 
 view StepSideways(entry: Entry) {
@@ -182,24 +187,27 @@ view StepSideways(entry: Entry) {
       <h2><Icon name={icons.move_horizontal}/>"Step sideways"</h2>
       <p>"The same layout, with just one part changed."</p>
     </hgroup>
-    for group in @groups {
-      <SwapGroup group={group}/>
-    }
     if entry.shape.parts.is_empty() {
       <p class="leaf">"It's all one piece, so there's no part to change."</p>
     } else if @groups.is_empty() {
       <p class="leaf">"Nothing in this set differs from it by just one part."</p>
     } else {
-      <ShapeCaution/>
+      <Lookalikes>
+        view lists(cautioned) {
+          for group in @groups {
+            <SwapGroup group={group} cautioned={cautioned}/>
+          }
+        }
+      </Lookalikes>
     }
   </section>
 }
 
-view SwapGroup(group: Swaps) {
+view SwapGroup(group: Swaps, cautioned: Cautioned) {
   <h3><PlaceIcon place={place_of([group.slot])}/>"A different {group.slot.label}"</h3>
   <ul class="tiles">
     for glyph in group.glyphs {
-      <li><Tile glyph={glyph}/></li>
+      <li><LookalikeTile glyph={glyph} cautioned={cautioned}/></li>
     }
   </ul>
 }

@@ -5,7 +5,7 @@ import ./desk
 import ./library
 import ./places { Place }
 import ./search { Pin, next_parts, search }
-import ./tiles { Glyph, PlaceIcon, ShapeCaution, Tile }
+import ./tiles { Glyph, LookalikeTile, Lookalikes, PlaceIcon }
 
 pub view Pinboard() {
   <section class="panel pinboard" id="pinboard" tabindex="-1" aria-label="Pins and candidates">
@@ -91,12 +91,15 @@ view Candidates() {
   if desk.candidates.is_empty() {
     <NoCandidates/>
   } else {
-    <ul class="tiles candidates">
-      for found in desk.candidates {
-        <li><Tile glyph={found.glyph}/></li>
+    <Lookalikes is_alone={desk.candidates.size == 1}>
+      view lists(cautioned) {
+        <ul class="tiles candidates">
+          for found in desk.candidates {
+            <li><LookalikeTile glyph={found.glyph} cautioned={cautioned}/></li>
+          }
+        </ul>
       }
-    </ul>
-    if desk.candidates.size > 1 { <ShapeCaution/> }
+    </Lookalikes>
   }
 }
 

@@ -1,13 +1,37 @@
 // The small things that every screen draws.
 import ./address
+import ./atlas { Piece }
 import ./library
 import ./places { Place }
 
 // The language makes a browser choose the Japanese form of a character that Chinese shares.
 pub view Glyph(glyph: Char, ...span) {<span lang="ja" ...>"{glyph}"</span>}
 
+// Only Lookalikes makes one of these, so a list of tiles that leaves out the caution won't compile.
+pub check Cautioned {}
+
+// Characters that are listed together because of how they look. One that's alone, with nothing to
+// be compared with, needs no caution.
+pub view Lookalikes(is_alone: Bool = false, lists: view(Cautioned)) {
+  lists(Cautioned {})
+  if not is_alone {
+    <p class="hint caution">"These share a shape. That doesn't show that they share a meaning."</p>
+  }
+}
+
+pub view LookalikeTile(glyph: Char, cautioned: Cautioned, children: view()) {
+  _ = cautioned  // Having one is all that's asked.
+
+  <Tile glyph={glyph}>children()</Tile>
+}
+
+// A piece of the character in view, in the diagram under Step in, which has its own caution.
+pub view PieceTile(piece: Piece, children: view()) {
+  <Tile glyph={piece.glyph}>children()</Tile>
+}
+
 // A link to a character. `children` is a mark for its corner.
-pub view Tile(glyph: Char, children: view()) {
+view Tile(glyph: Char, children: view()) {
   live name = library.set.entry(glyph)?.name() else ""
 
   <a class="tile" href={address.link_to(glyph)} title={@name} aria-label="{glyph} {@name}">
@@ -37,9 +61,4 @@ pub view PlaceIcon(place: Place) {
     <rect x="1" y="1" width="14" height="14" fill="none" stroke="currentColor"/>
     <path d={shaded_area(place)} fill="currentColor"/>
   </svg>
-}
-
-// This goes wherever characters are listed together because of how they look.
-pub view ShapeCaution() {
-  <p class="hint caution">"These share a shape. That doesn't show that they share a meaning."</p>
 }

@@ -1,0 +1,48 @@
+import test_tabs { BrowserTab, css, open_tab }
+import ./address { Screen }
+import ./reader { FullFonts, glyphs_in }
+import ./spare_font/install { Fonts }
+
+with test_tabs, Fonts = FullFonts {}
+
+// Each place that shows characters for some reason other than that they look alike. If a new list
+// fails the test below, draw it in Lookalikes, or else add it here.
+const needs_no_caution: List<Str> = [
+  ".seal", ".trail > a", ".portrait h1", ".variants > a", ".branches", ".leaf", ".missing h1",
+  ".step-out hgroup", ".bubble", ".pins", ".next-parts", ".summary", ".cards", "tbody",
+  ".candidates > :only-child",
+]
+
+// Every character on the page that's in none of those places, and has no caution beneath its list.
+fn uncautioned(tab: BrowserTab) -> List<Text> {
+  places = needs_no_caution + [".tiles:has(~ .caution)"]
+  elsewhere = places.map(place => ":not({place}):not({place} *)").join("")
+  tab.texts(css("[lang=ja]{elsewhere}, main a[href*='at=']{elsewhere}"))
+}
+
+fn expect_cautions_on_every_screen(tab: BrowserTab) {
+  for screen in Screen.all {
+    for glyph in "寺火氵働鬱".chars {
+      tab.visit("/?at={glyph}&screen={screen.name}")
+      expect uncautioned(tab) == []
+    }
+  }
+}
+
+// Two trees leave many candidates, three leave one, and four leave none.
+test "no screen lists lookalikes without the caution" {
+  set_time_limit(2m)
+  tab = open_tab("/?at=木")
+  tab.click("Keep for study")
+  for _ in 0..each(0, 2, 3, 4) { tab.click("Pin this shape") }
+  expect_cautions_on_every_screen(tab)
+}
+
+test "a character's own parts have their own caution, and a lone candidate needs none" {
+  tab = open_tab("/?at=森")
+  expect tab.is_visible(
+    "The shapes that it's drawn from. Their own meanings needn't add up to its meaning."
+  )
+  tab.click("Pin this shape")
+  expect glyphs_in(tab, ".candidates") == "森" and tab.count(css(".pinboard .caution")) == 0
+}
