@@ -14,6 +14,12 @@ pub type Notebook {
 }
   claim @pins.size <= max_pins
 
+  // Only the two methods that are for it take anything off the study list, whatever is added later.
+  claim every method except [drop_part, drop_kept] {
+    (every glyph, _ in old @parts { @parts.has(glyph) })
+      and (every glyph, clues in old @kept { @kept.get(glyph) == clues })
+  }
+
 pub Notebook is Json
 
 pub fn Notebook.new() -> Notebook { Notebook {} }
@@ -34,6 +40,13 @@ pub fn Notebook.pin(edit self, pin: Pin) -> Bool {
 // Another tab may have moved the pins since they were drawn, so this and `unpin` are told which pin
 // the reader saw, and leave any other alone.
 pub fn Notebook.adjust(edit self, index: Int, seen: Pin, place: Place, takes_variants: Bool) {
+  claim if old @pins.get(index) == seen {
+    @pins == (old @pins).with_item_at(index, Pin { glyph: seen.glyph, place, takes_variants })
+      and @parts.get(seen.glyph) == place
+  } else {
+    identical(self, old self)
+  }
+
   claim loses_no_study(old self, self)
 
   if @pins.get(index) != seen { return }
@@ -42,6 +55,7 @@ pub fn Notebook.adjust(edit self, index: Int, seen: Pin, place: Place, takes_var
 }
 
 pub fn Notebook.unpin(edit self, index: Int, seen: Pin) {
+  claim @pins == if old @pins.get(index) == seen { (old @pins).without(index) } else { old @pins }
   claim loses_no_study(old self, self)
 
   if @pins.get(index) == seen { _ = @pins.remove(index) }
@@ -54,6 +68,8 @@ pub fn Notebook.clear_pins(edit self) {
 }
 
 pub fn Notebook.forget_places(edit self) {
+  claim @pins.size == old @pins.size
+  claim every at, pin in old @pins { @pins[at] == Pin { ..pin, place: :anywhere } }
   claim loses_no_study(old self, self)
 
   @pins = @pins.map(pin => Pin { ..pin, place: :anywhere })
@@ -61,16 +77,32 @@ pub fn Notebook.forget_places(edit self) {
 
 // This and `keep` leave what's there already, so a late Undo can't replace something newer.
 pub fn Notebook.restore_part(edit self, glyph: Char, place: Place) {
+  claim @parts.get(glyph) == ((old @parts).get(glyph) else place)
+
   if not @parts.has(glyph) { @parts[glyph] = place }
 }
 
 pub fn Notebook.keep(edit self, glyph: Char, clues: [Pin]) {
+  claim if not (old @kept).has(glyph) { @kept.get(glyph) == clues.list() }
+
   if not @kept.has(glyph) { @kept[glyph] = clues.list() }
 }
 
-pub fn Notebook.drop_part(edit self, glyph: Char) { @parts.retain((other, _) => other != glyph) }
+pub fn Notebook.drop_part(edit self, glyph: Char) {
+  claim not @parts.has(glyph) and identical(self, Notebook { ..old self, parts: @parts })
+  claim every other: Char {
+    other == glyph or @parts.get(other) == (old @parts).get(other)
+  }
 
-pub fn Notebook.drop_kept(edit self, glyph: Char) { @kept.retain((other, _) => other != glyph) }
+  @parts.retain((other, _) => other != glyph)
+}
+
+pub fn Notebook.drop_kept(edit self, glyph: Char) {
+  claim not @kept.has(glyph) and identical(self, Notebook { ..old self, kept: @kept })
+  claim every other: Char { other == glyph or @kept.get(other) == (old @kept).get(other) }
+
+  @kept.retain((other, _) => other != glyph)
+}
 
 spec fn loses_no_study(before: Notebook, after: Notebook) -> Bool {
   after.kept == before.kept and (every glyph, _ in before.parts { after.parts.has(glyph) })
