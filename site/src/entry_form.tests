@@ -103,3 +103,29 @@ test "a saved set that's damaged gives way to the starter, and says so" {
   expect tab.is_visible("Your saved set couldn't be read, so this is the starter set.")
   expect tab.texts(css(".meaning")) == ["woods"]
 }
+
+test "a deletion keeps the edits that came before it" {
+  tab = open_tab("/?at=杏")
+  tab.click("Add it to the set")
+  fill_in(tab, "杏", "木", "口")
+  tab.click("Save")
+  tab.visit("/?at=森")
+  tab.click("Edit this entry")
+  tab.click("Delete")
+  tab.reload()
+  expect tab.texts(css("h1")) == ["森 isn't in this set"]
+  tab.visit("/?at=杏")
+  expect tab.texts(css(".meaning")) == ["my own"]
+}
+
+test "a late Undo doesn't replace what another tab has added since" {
+  (first, second) = (open_tab("/?at=森"), open_tab("/?at=森"))
+  first.click("Edit this entry")
+  first.click("Delete")
+  second.click("Add it to the set")
+  fill_in(second, "森", "木", "林")
+  second.click("Save")
+  first.click("Undo")
+  expect first.is_visible("森 is in the set already.")
+    and first.texts(css(".meaning")) == ["my own"]
+}

@@ -45,7 +45,11 @@ pub fn remove(glyph: Char) fails Problem {
 
 pub fn replace_with(other: Characters) { @saved.set(write_set(other)) }
 
-pub fn reset() { @saved.set("") }
+pub fn reset() {
+  // A slot that can't be read has the empty text as its value already, and saves only a change.
+  if @saved.is_unreadable { @saved.set(write_set(starter_set())) }
+  @saved.set("")
+}
 
 fn set_in(text: Str) -> Characters {
   if text.is_empty() { return starter_set() }

@@ -84,3 +84,34 @@ test "two tabs share the pins" {
   first.click("Pin 心")
   expect glyphs_in(second, ".pins") == "木目心" and glyphs_in(second, ".candidates") == "想"
 }
+
+test "the number on a next part respects the pins' positions, and is what pinning it leaves" {
+  tab = open_tab("/?at=寺")
+  tab.click("Pin this shape")
+  expect glyphs_in(tab, ".next-parts").contains("⺮")
+  tab.click("Pin 1: Right")
+  expect not glyphs_in(tab, ".next-parts").contains("⺮")
+  expect tab.texts(css("[aria-label='Pin 亻'] small")) == ["1"]
+  tab.click("Pin 亻")
+  expect glyphs_in(tab, ".candidates") == "侍"
+}
+
+test "before anything is pinned, a piece is offered only if it leaves two or more" {
+  tab = open_tab("/")
+  tab.store(:local, "characters", "木\n口\n林 | beside 木木\n森 | stack 木林")
+  expect glyphs_in(tab, ".next-parts") == "木林"
+    and tab.texts(css(".next-parts small")) == ["3", "2"]
+}
+
+test "one more of a part may be anywhere" {
+  tab = open_tab("/")
+  tab.click("Pin 木 on the left")
+  tab.click("Pin 1: one more")
+  expect tab.texts(css(".phrase")) == ["tree on the left", "tree anywhere"]
+}
+
+test "a deep piece is pinned by its place in the whole character, which it then finds" {
+  tab = open_tab("/?at=湖")
+  tab.click("Pin 古 in the middle")
+  expect glyphs_in(tab, ".candidates").contains("湖") and glyphs_in(tab, ".matched") == "古"
+}

@@ -65,3 +65,16 @@ test "a reset that's canceled or dismissed keeps the edits" {
   tab.reload()
   expect size_shown(tab) == "2 characters and 1 other part"
 }
+
+test "a saved set that's damaged can be reset, and a copy of it is kept" {
+  tab = open_tab("/?screen=set")
+  tab.store(:local, "characters", "林 | beside 木木")
+  tab.reload()
+  expect tab.count(css(".alert")) == 1
+  tab.click("Reset")
+  tab.click("Go back")
+  expect tab.count(css(".alert")) == 0
+  tab.reload()
+  expect tab.count(css(".alert")) == 0 and tab.is_disabled("Reset")
+  expect tab.stored(:local, "characters.unread") == "林 | beside 木木"
+}

@@ -66,3 +66,12 @@ test "covered answers are shown one at a time, and can be covered again" {
   tab.click("Cover the answers")
   expect tab.count(css(".name")) == 0
 }
+
+test "Undo brings a part back with the position that it was pinned in" {
+  tab = open_tab("/")
+  tab.click("Pin 木 on the left")
+  tab.click("Study list")
+  tab.click("Remove the part 木")
+  tab.click("Undo")
+  expect tab.texts(css(".parts .answer button")) == ["Pin 木 on the left"]
+}

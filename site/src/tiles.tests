@@ -46,3 +46,31 @@ test "a character's own parts have their own caution, and a lone candidate needs
   tab.click("Pin this shape")
   expect glyphs_in(tab, ".candidates") == "森" and tab.count(css(".pinboard .caution")) == 0
 }
+
+// The markup is searched too, since a tooltip or a label could give the nickname as a meaning.
+fn expect_only_in_quotes(tab: BrowserTab) {
+  screen = tab.screen()
+  expect screen.contains("“squiggle”") and not screen.replace("“squiggle”", "").contains("squiggle")
+  for attribute in ["title", "aria-label", "data-tip"] {
+    expect tab.count(css("[{attribute}*=squiggle]:not([{attribute}*='“squiggle”'])")) == 0
+  }
+}
+
+test "a nickname is in quotes wherever it's shown" {
+  tab = open_tab("/?at=氵")
+  tab.store(:local, "characters", "*氵 || squiggle\n木\n沐 | beside 氵木\n淋 | beside3 氵木木")
+  expect_only_in_quotes(tab)
+  tab.click("Pin this shape")
+  for screen in Screen.all {
+    tab.visit("/?at=沐&screen={screen.name}")
+    expect_only_in_quotes(tab)
+  }
+
+  tab.type("Start from a character that you know", "氵")
+  expect tab.texts(css(".option > span")) == ["氵", "“squiggle”"]
+}
+
+test "a note that warns of a misleading shape is shown" {
+  tab = open_tab("/?at=罒")
+  expect tab.texts(css(".note")) == ["It looks like 目 on its side, but the two aren't linked."]
+}
