@@ -47,35 +47,88 @@ has only been tried in Chromium.
    ways, links aren't chained, and each pin can turn them off.
 6. **A shared shape is never offered as proof of a shared meaning.** Lists of lookalikes say so, a
    bare part has a nickname in quotes, and notes point out some of the shapes that mislead.
-7. **An edit can't break the set.** One is refused if it names a missing part or variant, puts a
-   character inside itself, gives one more than 24 pieces, or deletes a shape that another uses.
+7. **An edit can't break the set.** One is refused if it names a missing part or variant, links a
+   shape to itself, puts a character inside itself, gives one more than 24 pieces counting itself, or
+   deletes a shape that another uses.
+8. **The set is replaced or reset only after a yes.** If the saved set can't be read, the page says so
+   and uses the starter. The next edit, file or Reset takes its place, and the browser keeps the
+   damaged text under `characters.unread`.
 
 ### Proved, for any set and any pins
 
-- A character's list of pieces has everything that its parts lead to, at any depth, and nothing else.
-  In every set, each part and linked variant exists, and no character is inside itself (atlas.stet).
-- The search returns exactly the characters in which each pin can have a separate piece that fits it.
-  A part at any depth is found, a part that's there once never answers two pins, and another pin never
-  adds a candidate (search.stet).
+Each is about a call that returns. That the code never panics, and always ends, is only tested.
+
+**Pieces and positions** (atlas.stet, places.stet, position_rules.stet)
+
+- A character's list of pieces has everything that its parts lead to, at any depth, once each, and
+  nothing else.
+- Two pieces count as separate just when neither is the other or lies inside it.
+- A piece is mainly on a side just when it reaches that edge of the character and not the opposite
+  one, and in the middle when it reaches neither of two opposite edges. It's inside if anything wraps
+  it, and otherwise outside if it's in a wrapper. The edges come from a small picture of each layout,
+  which is written by hand, apart from the code's own table.
+- A piece gains just what rule 4's "also" columns add, and loses no position. None is both left and
+  right, both top and bottom, or both outside and inside.
+- A piece's pin button gets one of its main positions, and "anywhere" only if it has none.
+
+**Searching** (search.stet, search_rules.stet)
+
+- The search returns exactly the characters in which each pin can have a separate piece that fits it,
+  once each, with the fewest pieces first. A part at any depth is found, and another pin never adds a
+  candidate.
+- No piece counts for two pins. Pinning one part several times finds only characters that have that
+  many of it and its linked forms, and pinning it twice, anywhere, finds all that have two.
 - A pin accepts a different shape only if it allows variants and one of the two entries names the other.
-- No piece is both left and right, both top and bottom, or both outside and inside (places.stet).
-- Given a piece's main positions, it gains just what rule 4's "also" columns add, and loses none. Its
-  pin button never offers a position that it only gained (places.stet).
-- Stepping out lists exactly the entries that hold the shape or a linked form of it (steps.stet).
-- Saving or deleting an entry leaves the others as they were, and changes nothing if it's refused
-  (characters.stet).
-- A part that's pinned is then on the study list. Moving, taking out or clearing pins removes nothing
-  from that list (notebook.stet).
+- The next parts are exactly those that would leave a candidate if they were pinned anywhere. Each
+  one's number is how many the search would then find, and the largest comes first.
+
+**Stepping** (steps.stet)
+
+- Stepping out lists exactly the entries that hold the shape or a linked form of it, once each, with
+  how many they hold and under the right heading.
+- Stepping sideways lists exactly the entries that have the same layout and differ in one slot, once
+  each, under that slot.
 
 Searching and stepping can't depend on meanings, since they're given only an `Atlas`, which has none.
 
+**Editing** (atlas.stet, characters.stet, app.stet)
+
+- In every set, each part and linked variant exists, no shape is linked to itself or inside itself,
+  and none has more than 24 pieces.
+- Saving an entry succeeds just when the set would still be like that. So rewording one, or adding a
+  shape with no parts or link, is never refused. Deleting one succeeds just when no other uses it.
+- Either leaves the other entries as they were, and changes nothing if it's refused.
+- No handler on any screen replaces or resets the set unless it asked a question and got a yes. This
+  assumes Stet's experimental model of a page. What the question says is only tested, and so is that
+  storing a single edit, which needs no yes, keeps the rest of the set.
+
+**The study list** (notebook.stet)
+
+- A part that's pinned is then on the study list, as is a character that's kept.
+- A pin is moved or taken out just when it's still the one that the reader saw, and no other pin is.
+- Of the notebook's operations, only a removal takes anything off the list, and it takes just that one.
+
+### Checked by the compiler
+
+- A lookalike's tile can only be drawn inside the view that adds rule 6's caution (tiles.stet). A
+  lone candidate goes without it, and the diagram under Step in has a sentence of its own.
+- Only seven functions write to the browser's storage, and app.stet names them.
+
 ### Only tested
 
-- Which main positions each piece has, and that a piece inside another isn't a separate one. The
-  positions and the search are each compared with a plain model.
-- Stepping sideways, where the comparison of two shapes is proved but the grouping isn't.
-- The order of each list, the counts on tiles, the lookup, the text format, and that a sound edit is accepted.
-- Everything that's drawn or stored, including the wording for rule 6, Undo, and two tabs at once.
+The proofs stop at plain values, so none covers what's drawn, or how the set is kept as text.
+
+- What the views pass to the proved functions, and how they show the answers. Before anything is
+  pinned, they leave out the next parts that only one character has.
+- That no screen lists characters without the caution in some other way. The test goes over every
+  screen, and names each place that needs none. Nicknames' quotes and the notes are tested too.
+- The text format, and that a sound file is accepted. Runs of edits are compared with a plain list,
+  through the saved text, and every character that the form accepts is read back.
+- Storage, Undo, two tabs at once, and refusing to add a character that's in the set already.
+- The lookup, the order of the tiles under Step out and Step sideways, which of two main positions a
+  pin button prefers, the words of each refusal, the practice panel and the spare font.
+
+The positions and the search are also compared with plain models.
 
 ### Not checked
 
