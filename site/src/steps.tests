@@ -1,3 +1,4 @@
+import ./set_file { read_set }
 import ./starter { starter_set }
 
 fn held(holders: [Holder], depth: Depth) -> Text {
@@ -22,6 +23,16 @@ test "a holder counts its repeats, and a variant is kept apart" {
   expect held(found, :main_part) == "秋1 炎2 畑1 灯1 灰1"
   expect held(found, :deeper) == "談2 淡2"
   expect held(found, :as_variant) == "照1 点1 焦1 黒1 墨1 魚1 鯨1"
+}
+
+test "a character that holds its own linked form isn't a step out from itself" {
+  expect held(holders(starter_set().atlas, '老'), :as_variant) == "暑1 者1 孝1 教1 都1"
+}
+
+test "a shape and the linked form inside it count as one" {
+  atlas = read_set("女\n匕\n*耂 |||| 老\n老 | roof 耂匕\n姥 | beside 女老").atlas
+  expect held(holders(atlas, '老'), :main_part) == "姥1"
+  expect held(holders(atlas, '耂'), :deeper) == "姥1"
 }
 
 test "stepping sideways changes one part, and keeps the layout" {
