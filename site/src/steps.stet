@@ -37,6 +37,9 @@ pub fn holders(atlas: Atlas, part: Char) -> List<Holder> {
 
   claim result.all_distinct(holder => holder.glyph)
 
+  // No step leads to itself.
+  claim every holder in result { holder.glyph != part }
+
   atlas.shapes.keys().filter_map(glyph => as_holder(atlas, glyph, part))
 }
 

@@ -1,3 +1,4 @@
+import ./search { Pin, search }
 import ./set_file { read_set }
 import ./starter { starter_set }
 
@@ -33,6 +34,35 @@ test "a shape and the linked form inside it count as one" {
   atlas = read_set("女\n匕\n*耂 |||| 老\n老 | roof 耂匕\n姥 | beside 女老").atlas
   expect held(holders(atlas, '老'), :main_part) == "姥1"
   expect held(holders(atlas, '耂'), :deeper) == "姥1"
+}
+
+// Each shape is made of two earlier ones, and may be linked to any other.
+data Recipe { left: u8, right: u8, link: u8? }
+
+test "a tile says ×n just when n pins of the shape find it, and one more doesn't" (
+  recipes: [Recipe; 3],
+) {
+  glyphs = "一二三四五".chars.list()
+  var text = "一\n二\n"
+  for at, recipe in recipes {
+    (glyph, earlier) = (glyphs[at + 2], glyphs[..at + 2])
+    parts = "{earlier[recipe.left % earlier.size]}{earlier[recipe.right % earlier.size]}"
+    others = glyphs.filter(other => other != glyph)
+    link = recipe.link.map(pick => "{others[pick % others.size]}") else ""
+    text.add("{glyph} | beside {parts} ||| {link}\n")
+  }
+
+  atlas = read_set(text).atlas
+  for part in glyphs {
+    for holder in holders(atlas, part) {
+      expect is_found(atlas, holder.glyph, part, holder.count)
+      expect not is_found(atlas, holder.glyph, part, holder.count + 1)
+    }
+  }
+}
+
+fn is_found(atlas: Atlas, whole: Char, part: Char, times: Int) -> Bool {
+  search(atlas, List.filled(times, Pin { glyph: part })).any(found => found.glyph == whole)
 }
 
 test "stepping sideways changes one part, and keeps the layout" {
