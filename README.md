@@ -84,8 +84,9 @@ Each is about a call that returns. That the code never panics, and always ends, 
 
 **Stepping** (steps.stet)
 
-- Stepping out lists exactly the entries that hold the shape or a linked form of it, once each, with
-  how many they hold and under the right heading.
+- Stepping out lists exactly the other entries that hold the shape or a linked form of it, once each,
+  with how many they hold and under the right heading. 老 and the 耂 inside it count as one. That the
+  search finds the character for just that many pins is only tested.
 - Stepping sideways lists exactly the entries that have the same layout and differ in one slot, once
   each, under that slot.
 

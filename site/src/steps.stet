@@ -1,7 +1,7 @@
 // The steps that lead away from a character: out to those that hold it, and sideways to those that
 // differ by one part.
 import ./atlas { Atlas, Piece, Shape, main_parts_are_one_step_down }
-import ./places { Slot }
+import ./places { Slot, is_within }
 
 // How a shape shows up in a character that holds it.
 pub table Depth | heading: Str {
@@ -10,7 +10,7 @@ pub table Depth | heading: Str {
   as_variant    | "In a linked variant form"
 }
 
-// `count` includes the linked variant forms.
+// `count` includes the linked variant forms, but no ink is counted twice.
 pub data Holder { key glyph: Char, count: Int, depth: Depth }
 
 // The characters that are the same but for what's in one slot.
@@ -20,17 +20,14 @@ pub fn holders(atlas: Atlas, part: Char) -> List<Holder> {
   claim every glyph: Char {
     result.any(holder => holder.glyph == glyph)
       == (atlas.shapes.has(glyph)
+        and glyph != part
         and atlas.pieces_of(glyph).any(
           piece => piece.route.size > 0
             and (piece.glyph == part or atlas.are_linked(piece.glyph, part))
         ))
   }
 
-  claim every holder in result {
-    holder.count == atlas.pieces_of(holder.glyph).count(
-      piece => piece.route.size > 0 and (piece.glyph == part or atlas.are_linked(piece.glyph, part))
-    )
-  }
+  claim every holder in result { holder.count == times_held(atlas, holder.glyph, part) }
 
   // The headings go by the shape itself, so one that's there only in a linked form is set apart.
   claim every holder in result { holder.depth == depth_of(atlas, holder.glyph, part) }
@@ -68,6 +65,17 @@ pub fn sideways(atlas: Atlas, glyph: Char) -> List<Swaps> {
   groups.filter(group => not group.glyphs.is_empty())
 }
 
+// 老 is drawn from its own linked form, 耂. The two are one, so only the innermost is counted.
+pub spec fn times_held(atlas: Atlas, holder: Char, part: Char) -> Int {
+  forms = atlas.pieces_of(holder).filter(
+    piece => piece.route.size > 0 and (piece.glyph == part or atlas.are_linked(piece.glyph, part))
+  )
+
+  forms.count(outer => not forms.any(inner => {
+    inner.route.size > outer.route.size and is_within(inner.route, outer.route)
+  }))
+}
+
 pub spec fn depth_of(atlas: Atlas, holder: Char, part: Char) -> Depth {
   if atlas.shapes.get(holder) is some(shape) and shape.parts.has(part) { return :main_part }
   is_inside = atlas.pieces_of(holder).any(piece => piece.route.size > 0 and piece.glyph == part)
@@ -87,16 +95,22 @@ fn is_held(atlas: Atlas, piece: Piece, part: Char) -> Bool {
   not piece.route.is_empty() and (piece.glyph == part or atlas.are_linked(part, piece.glyph))
 }
 
+fn lies_inside(inner: Piece, outer: Piece) -> Bool {
+  inner.route.size > outer.route.size and inner.route.starts_with(outer.route)
+}
+
 fn as_holder(atlas: Atlas, glyph: Char, part: Char) -> Holder? {
   claim if result is some(holder) {
     holder.glyph == glyph
+      and holder.count == times_held(atlas, glyph, part)
       and (not atlas.shapes.has(glyph) or holder.depth == depth_of(atlas, glyph, part))
   }
 
   proof main_parts_are_one_step_down(atlas, glyph, part)
   pieces = atlas.pieces_of(glyph)
-  count = pieces.count(piece => is_held(atlas, piece, part))
-  if count == 0 { return none }
+  forms = pieces.filter(piece => is_held(atlas, piece, part))
+  if glyph == part or forms.is_empty() { return none }
+  count = forms.count(outer => not forms.any(inner => lies_inside(inner, outer)))
   depth: Depth = if pieces.any(piece => piece.glyph == part and piece.route.size == 1) {
     :main_part
   } else if pieces.any(piece => piece.glyph == part and piece.route.size > 1) {
