@@ -129,3 +129,47 @@ test "a late Undo doesn't replace what another tab has added since" {
   expect first.is_visible("森 is in the set already.")
     and first.texts(css(".meaning")) == ["my own"]
 }
+
+// The first tab opens the form for 森, and then the second saves a note on it.
+fn overtaken_form() -> (BrowserTab, BrowserTab) {
+  (first, second) = (open_tab("/?at=森"), open_tab("/?at=森"))
+  first.click("Edit this entry")
+  second.click("Edit this entry")
+  second.type("Note", "Seen in chapter 3.")
+  second.click("Save")
+  (first, second)
+}
+
+const out_of_date = "森 was changed or deleted since you opened it. Look it over, and try again."
+
+test "a form that was left open doesn't undo what another tab has saved since" {
+  (first, second) = overtaken_form()
+  first.type("Meaning", "deep woods")
+  first.click("Save")
+  expect second.texts(css(".note")) == ["Seen in chapter 3."]
+  expect first.texts(css("form .alert")) == [out_of_date]
+  expect first.value("Note") == "Seen in chapter 3." and first.value("Meaning") == "deep woods"
+  first.click("Save")
+  expect second.texts(css(".meaning, .note")) == ["deep woods", "Seen in chapter 3."]
+}
+
+test "a form that was left open doesn't delete what she hasn't seen, and Undo brings all of it back" {
+  (first, second) = overtaken_form()
+  first.click("Delete")
+  expect second.texts(css(".note")) == ["Seen in chapter 3."]
+  first.click("Delete")
+  expect second.texts(css("h1")) == ["森 isn't in this set"]
+  first.click("Undo")
+  expect second.texts(css(".note")) == ["Seen in chapter 3."]
+}
+
+test "a form that was left open says so before it brings back a deleted character" {
+  (first, second) = overtaken_form()
+  second.click("Edit this entry")
+  second.click("Delete")
+  first.click("Save")
+  expect second.texts(css("h1")) == ["森 isn't in this set"]
+  expect first.texts(css("form h2, form .alert")) == ["Add a character", out_of_date]
+  first.click("Save")
+  expect second.texts(css(".meaning")) == ["forest"]
+}
