@@ -49,16 +49,27 @@ pub fn Characters.entries(self) -> List<Entry> {
   @atlas.shapes.keys().filter_map(glyph => @entry(glyph))
 }
 
-// Adds the entry, or replaces the one that has its glyph. If it's refused, nothing changes.
-pub fn Characters.save(edit self, entry: Entry) fails Flaw {
-  claim succeeds == is_sound(with_shape(old @atlas.shapes, entry))
+// Puts the entry in place of `seen`, which is what the reader last saw under its glyph, or none if
+// she's adding it. If it's refused, nothing changes.
+pub fn Characters.save(edit self, entry: Entry, seen: Entry?) fails Flaw | Refusal {
+  spec is_as_seen = old @entry(entry.glyph) == seen
+  claim succeeds == (is_as_seen and is_sound(with_shape(old @atlas.shapes, entry)))
+
+  // Nothing that she hasn't seen is lost, though another tab may have saved since.
+  claim every glyph: Char {
+    @entry(glyph) == old @entry(glyph) or old @entry(glyph) == seen
+  }
 
   // Rewording an entry is never refused, and nor is a plain shape, with no parts or link.
-  claim if old @entry(entry.glyph)?.shape == entry.shape { succeeds }
-  claim if entry.shape.parts.is_empty() and entry.shape.variant_of is none { succeeds }
+  claim if is_as_seen and seen?.shape == entry.shape { succeeds }
+  claim if is_as_seen and entry.shape.parts.is_empty() and entry.shape.variant_of is none {
+    succeeds
+  }
+
   claim if fails { identical(self, old self) } else { @entry(entry.glyph) == entry }
   claim every other: Char { other == entry.glyph or @entry(other) == old @entry(other) }
 
+  if seen is none and @has(entry.glyph) { fail Refusal.listed_twice(entry.glyph) }
   shapes = with_shape(@atlas.shapes, entry)
   proof sound_if_it_adds_no_parts(@atlas, shapes)
 
@@ -78,14 +89,16 @@ fn with_shape(take shapes: Map<Char, Shape>, entry: Entry) -> Map<Char, Shape> {
   shapes
 }
 
-pub fn Characters.remove(edit self, glyph: Char) fails Flaw | Refusal {
-  claim fails == (any other, shape in old @atlas.shapes {
-    other != glyph and (shape.parts.has(glyph) or shape.variant_of == glyph)
-  })
+pub fn Characters.remove(edit self, seen: Entry) fails Flaw | Refusal {
+  spec is_used = any other, shape in old @atlas.shapes {
+    other != seen.glyph and (shape.parts.has(seen.glyph) or shape.variant_of == seen.glyph)
+  }
 
-  claim if fails { identical(self, old self) } else { not @has(glyph) }
-  claim every other: Char { other == glyph or @entry(other) == old @entry(other) }
+  claim succeeds == (old @entry(seen.glyph) == seen and not is_used)
+  claim if fails { identical(self, old self) } else { not @has(seen.glyph) }
+  claim every other: Char { other == seen.glyph or @entry(other) == old @entry(other) }
 
+  glyph = seen.glyph
   var shapes = copy @atlas.shapes
   shapes.retain((other, _) => other != glyph)
   for other, shape in shapes {

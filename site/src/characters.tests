@@ -3,23 +3,26 @@ import ./set_file { read_set, write_set }
 
 const sample = "森 | stack 木林\n林 | beside 木木\n木\n人\n*亻 |||| 人"
 
+fn remove_glyph(edit set: Characters, glyph: Char) { set.remove(set.entry(glyph) else return) }
+
 test "a change to a part reaches everything that holds it" {
   var set = read_set(sample)
-  set.save(Entry { glyph: '林', shape: Shape { layout: :beside, parts: ['亻', '木'] } })
+  changed = Entry { glyph: '林', shape: Shape { layout: :beside, parts: ['亻', '木'] } }
+  set.save(changed, set.entry('林'))
   expect set.atlas.pieces_of('森').map(piece => piece.glyph) == ['森', '木', '林', '亻', '木']
 }
 
 test "a loop is blamed on the entry that made it" {
   var set = read_set(sample)
   looped = Entry { glyph: '木', shape: Shape { layout: :beside, parts: ['人', '林'] } }
-  expect set.save(looped) fails Flaw.inside_itself('木')
+  expect set.save(looped, set.entry('木')) fails Flaw.inside_itself('木')
 }
 
 test "a shape can be removed only once nothing holds it or links to it" {
   var set = read_set(sample)
-  expect set.remove('林') fails Refusal.still_used('林', '森')
-  expect set.remove('人') fails Refusal.still_used('人', '亻')
-  for glyph in ['森', '林', '亻', '人'] { set.remove(glyph) }
+  expect remove_glyph(edit set, '林') fails Refusal.still_used('林', '森')
+  expect remove_glyph(edit set, '人') fails Refusal.still_used('人', '亻')
+  for glyph in ['森', '林', '亻', '人'] { remove_glyph(edit set, glyph) }
   expect set.entries() == [Entry { glyph: '木' }]
 }
 
@@ -83,7 +86,11 @@ test "any run of edits agrees with a plain list, and outlasts being saved" (chan
 
     var set = read_set(text), is_accepted = true
     {
-      if change is :remove(_) { set.remove(entry.glyph) } else { set.save(entry) }
+      if change is :remove(_) {
+        remove_glyph(edit set, entry.glyph)
+      } else {
+        set.save(entry, set.entry(entry.glyph))
+      }
     } catch _ {
       is_accepted = false
     }

@@ -34,7 +34,7 @@ test "whatever the form accepts reads back from the saved text" (typed: EntryDra
   draft = EntryDraft { ..typed, glyph: "杏", parts: ["木", "木", "木"], variant_of: "" }
   entry = draft.entry() catch _ { return }
   var set = read_set("木")
-  set.save(entry)
+  set.save(entry, none)
   expect read_set(write_set(set)).entries() == set.entries()
 }
 

@@ -32,7 +32,7 @@ view EntryForm(start: EntryDraft, original: Entry?) {
   live title: Text = if original is none { "Add a character" } else { "Edit {start.glyph}" }
 
   fn save() {
-    library.save(@typed.entry(), original is none) catch e {
+    library.save(@typed.entry(), original) catch e {
       @problem = e.message
       return
     }
@@ -42,7 +42,7 @@ view EntryForm(start: EntryDraft, original: Entry?) {
   }
 
   fn delete(entry: Entry) {
-    library.remove(entry.glyph) catch e {
+    library.remove(entry) catch e {
       @problem = e.message
       return
     }
@@ -116,6 +116,6 @@ action offer_undo(entry: Entry) {
   overlap if running
 
   if await toasts.show_with_button("{entry.glyph} is deleted.", "Undo") {
-    library.save(entry, true) catch e { toasts.show(e.message, kind: :error) }
+    library.save(entry, none) catch e { toasts.show(e.message, kind: :error) }
   }
 }

@@ -20,19 +20,14 @@ task cover_missing_glyphs {
   install_spare_font(@set.atlas)
 }
 
-pub fn save(entry: Entry, is_new: Bool) fails Problem {
-  @saved.change(text => {
-    var newest = set_in(text)
-    if is_new and newest.has(entry.glyph) { fail explain_refusal(:listed_twice(entry.glyph)) }
-    newest.save(entry) catch flaw { fail explain_flaw(flaw) }
-    text = write_set(newest)
-  })
-}
+pub fn save(entry: Entry, seen: Entry?) fails Problem { revise(set => set.save(entry, seen)) }
 
-pub fn remove(glyph: Char) fails Problem {
+pub fn remove(seen: Entry) fails Problem { revise(set => set.remove(seen)) }
+
+fn revise(make_change: pure fn(edit Characters) fails Flaw | Refusal) fails Problem {
   @saved.change(text => {
     var newest = set_in(text)
-    newest.remove(glyph) catch e {
+    make_change(edit newest) catch e {
       match e {
         Flaw(flaw) => fail explain_flaw(flaw)
         Refusal(refusal) => fail explain_refusal(refusal)
