@@ -49,7 +49,9 @@ has only been tried in Chromium.
    bare part has a nickname in quotes, and notes point out some of the shapes that mislead.
 7. **An edit can't break the set.** One is refused if it names a missing part or variant, links a
    shape to itself, puts a character inside itself, gives one more than 24 pieces counting itself, or
-   deletes a shape that another uses.
+   deletes a shape that another uses. Nor can it undo another tab's: if the entry has changed since the
+   form was opened, the form says so, fills in the fields that you left alone, and waits for you to try
+   again.
 8. **The set is replaced or reset only after a yes.** If the saved set can't be read, the page says so
    and uses the starter. The next edit, file or Reset takes its place, and the browser keeps the
    damaged text under `characters.unread`.
@@ -96,8 +98,10 @@ Searching and stepping can't depend on meanings, since they're given only an `At
 
 - In every set, each part and linked variant exists, no shape is linked to itself or inside itself,
   and none has more than 24 pieces.
-- Saving an entry succeeds just when the set would still be like that. So rewording one, or adding a
-  shape with no parts or link, is never refused. Deleting one succeeds just when no other uses it.
+- An entry is saved over or deleted only if it's still the one that the reader saw, and added only if
+  it isn't there. That the form passes on what she saw is only tested.
+- Given that, saving one succeeds just when the set would still be sound. So rewording one, or adding a
+  shape with no parts or link, isn't refused. Deleting one succeeds just when no other uses it.
 - Either leaves the other entries as they were, and changes nothing if it's refused.
 - No handler on any screen replaces or resets the set unless it asked a question and got a yes. This
   assumes Stet's experimental model of a page. What the question says is only tested, and so is that
@@ -125,7 +129,7 @@ The proofs stop at plain values, so none covers what's drawn, or how the set is 
   screen, and names each place that needs none. Nicknames' quotes and the notes are tested too.
 - The text format, and that a sound file is accepted. Runs of edits are compared with a plain list,
   through the saved text, and every character that the form accepts is read back.
-- Storage, Undo, two tabs at once, and refusing to add a character that's in the set already.
+- Storage, Undo, and two tabs at once.
 - The lookup, the order of the tiles under Step out and Step sideways, which of two main positions a
   pin button prefers, the words of each refusal, the practice panel and the spare font.
 

@@ -9,7 +9,10 @@ pub data Gloss { meaning: Words = "", readings: Words = "", note: Words = "" }
 
 pub data Entry { key glyph: Char, shape: Shape = Shape {}, gloss: Gloss = Gloss {} }
 
-pub type Refusal = listed_twice(glyph: Char) | still_used(glyph: Char, by: Char)
+pub type Refusal =
+  | listed_twice(glyph: Char)
+  | still_used(glyph: Char, by: Char)
+  | out_of_date(glyph: Char)
 
 pub type Characters { pub readonly atlas: Atlas, glosses: Map<Char, Gloss> }
   claim every glyph: Char { @glosses.has(glyph) == @atlas.shapes.has(glyph) }
@@ -70,6 +73,7 @@ pub fn Characters.save(edit self, entry: Entry, seen: Entry?) fails Flaw | Refus
   claim every other: Char { other == entry.glyph or @entry(other) == old @entry(other) }
 
   if seen is none and @has(entry.glyph) { fail Refusal.listed_twice(entry.glyph) }
+  if @entry(entry.glyph) != seen { fail Refusal.out_of_date(entry.glyph) }
   shapes = with_shape(@atlas.shapes, entry)
   proof sound_if_it_adds_no_parts(@atlas, shapes)
 
@@ -99,6 +103,7 @@ pub fn Characters.remove(edit self, seen: Entry) fails Flaw | Refusal {
   claim every other: Char { other == seen.glyph or @entry(other) == old @entry(other) }
 
   glyph = seen.glyph
+  if @entry(glyph) != seen { fail Refusal.out_of_date(glyph) }
   var shapes = copy @atlas.shapes
   shapes.retain((other, _) => other != glyph)
   for other, shape in shapes {

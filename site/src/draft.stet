@@ -20,7 +20,7 @@ pub data EntryDraft {
 claim every layout: Layout { layout.slots.size <= 3 }
 
 // A sentence for the reader.
-pub data Problem { message: Text }
+pub data Problem { message: Text, is_out_of_date: Bool = false }
 
 pub fn EntryDraft.of(entry: Entry) -> EntryDraft {
   EntryDraft {
@@ -33,6 +33,25 @@ pub fn EntryDraft.of(entry: Entry) -> EntryDraft {
     variant_of: entry.shape.variant_of.map(other => "{other}") else "",
     is_only_a_part: entry.shape.is_only_a_part,
   }
+}
+
+// The entry has gone from `before` to `now` while she typed. What she left alone follows it.
+pub fn EntryDraft.caught_up(self, before: EntryDraft, now: EntryDraft) -> EntryDraft {
+  build = if (@layout, @parts) == (before.layout, before.parts) { now } else { self }
+  EntryDraft {
+    glyph: @glyph,
+    meaning: newer(@meaning, before.meaning, now.meaning),
+    readings: newer(@readings, before.readings, now.readings),
+    note: newer(@note, before.note, now.note),
+    layout: build.layout,
+    parts: build.parts,
+    variant_of: newer(@variant_of, before.variant_of, now.variant_of),
+    is_only_a_part: newer(@is_only_a_part, before.is_only_a_part, now.is_only_a_part),
+  }
+}
+
+fn newer<T: Equal + Copy>(typed: T, before: T, now: T) -> T {
+  if typed == before { now } else { typed }
 }
 
 pub fn EntryDraft.entry(self) -> Entry fails Problem {
@@ -94,7 +113,9 @@ pub fn explain_refusal(refusal: Refusal) -> Problem {
   message: Text = match refusal {
     :listed_twice(glyph) => "{glyph} is in the set already."
     :still_used(glyph, by) => "{glyph} can't be deleted while {by} uses it."
+    :out_of_date(glyph) =>
+      "{glyph} was changed or deleted since you opened it. Look it over, and try again."
   }
 
-  Problem { message }
+  Problem { message, is_out_of_date: refusal is :out_of_date(_) }
 }

@@ -3,7 +3,7 @@ import widgets/combobox
 import widgets/dialog
 import widgets/toasts
 import ./characters { Entry }
-import ./draft { EntryDraft }
+import ./draft { EntryDraft, Problem }
 import ./library
 import ./lookup { look_up }
 import ./lookup_field { EntryOption }
@@ -23,17 +23,31 @@ pub fn begin_changing(glyph: Char) {
 }
 
 pub view EntryDialog() {
-  if @editing is some(open) { <EntryForm start={open.start} original={open.original}/> }
+  if @editing is some(open) {
+    <EntryForm key={open.start.glyph} start={open.start} original={open.original}/>
+  }
 }
 
 view EntryForm(start: EntryDraft, original: Entry?) {
   var typed = copy start
+  var seen = copy original
   var problem = ""
-  live title: Text = if original is none { "Add a character" } else { "Edit {start.glyph}" }
+  live title: Text = if @seen is none { "Add a character" } else { "Edit {@typed.glyph}" }
+
+  // If another tab has got there first, the form takes in its change, so that she can try again.
+  fn explain(refused: Problem) {
+    @problem = refused.message
+    if not refused.is_out_of_date { return }
+    before = copy (@seen else return)
+    @seen = library.set.entry(before.glyph)
+    if @seen is some(now) {
+      @typed = @typed.caught_up(EntryDraft.of(before), EntryDraft.of(now))
+    }
+  }
 
   fn save() {
-    library.save(@typed.entry(), original) catch e {
-      @problem = e.message
+    library.save(@typed.entry(), @seen) catch e {
+      explain(e)
       return
     }
 
@@ -43,7 +57,7 @@ view EntryForm(start: EntryDraft, original: Entry?) {
 
   fn delete(entry: Entry) {
     library.remove(entry) catch e {
-      @problem = e.message
+      explain(e)
       return
     }
 
@@ -55,10 +69,10 @@ view EntryForm(start: EntryDraft, original: Entry?) {
   <dialog.AlertDialog aria-label={@title} on.close={@editing = none}>
     <form on.submit={save()}>
       <h2>{@title}</h2>
-      <Fields typed={edit @typed} is_new={original is none}/>
+      <Fields typed={edit @typed} is_new={@seen is none}/>
       if not @problem.is_empty() { <p class="alert danger" role="alert">{@problem}</p> }
       <footer>
-        if original is some(entry) {
+        if @seen is some(entry) {
           <button type="button" class="ghost delete" on.click={delete(entry)}>"Delete"</button>
         }
         <button type="button" on.click={@editing = none}>"Cancel"</button>
