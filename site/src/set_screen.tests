@@ -78,3 +78,22 @@ test "a saved set that's damaged can be reset, and a copy of it is kept" {
   expect tab.count(css(".alert")) == 0 and tab.is_disabled("Reset")
   expect tab.stored(:local, "characters.unread") == "林 | beside 木木"
 }
+
+test "an ordinary edit doesn't replace a damaged set, and Download gives its text to mend" {
+  tab = open_tab("/?screen=set")
+  tab.store(:local, "characters", "木 || my tree\n林 | beside 木")
+  tab.reload()
+  tab.click("Edit 交")
+  tab.type("Note", "A new note.")
+  tab.click("Save")
+  expect tab.stored(:local, "characters") == "木 || my tree\n林 | beside 木"
+  expect tab.texts(css("form .alert")) == [
+    "That would replace your saved set, which couldn't be read. Download it to mend it, or Reset.",
+  ]
+  tab.click("Cancel")
+  tab.click("Download")
+  open_file(tab, tab.downloads()[0].body.utf8_lossy() + "木")
+  tab.click("Use the file")
+  expect tab.texts(css("tbody td", text: "my tree")) == ["my tree"]
+    and tab.count(css(".alert")) == 0
+}
