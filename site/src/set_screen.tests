@@ -97,3 +97,42 @@ test "an ordinary edit doesn't replace a damaged set, and Download gives its tex
   expect tab.texts(css("tbody td", text: "my tree")) == ["my tree"]
     and tab.count(css(".alert")) == 0
 }
+
+// Each way to write the set, stopping short of a yes. A deletion has just been made, for Undo.
+type Attempt = add | change | delete | undo | open_a_file | reset
+
+fn attempt(tab: BrowserTab, way: Attempt) {
+  match way {
+    :add => {
+      tab.click("Add a character")
+      tab.type("Character", "凸")
+      tab.type("Layout", "One piece")
+      tab.click("Save")
+    }
+    :change | :delete => {
+      tab.click("Edit 転")
+      tab.click(if way == :change { "Save" } else { "Delete" })
+    }
+    :undo => tab.click("Undo")
+    :open_a_file => open_file(tab, small_set)
+    :reset => tab.click("Reset")
+  }
+}
+
+test "until she says yes, a saved set that can't be read stays as it is, and can be downloaded" {
+  set_time_limit(2m)
+  damaged = each("木 || mine\n林 | beside 木", "林 | beside 木木 | mine")
+  tab = open_tab("/?screen=set")
+  tab.click("Add a character")
+  tab.type("Character", "凹")
+  tab.type("Layout", "One piece")
+  tab.click("Save")
+  tab.click("Edit 凹")
+  tab.click("Delete")
+  tab.store(:local, "characters", damaged)
+  attempt(tab, each(Attempt.all))
+  if tab.count(css("dialog")) > 0 { tab.click("Cancel") }
+  expect tab.stored(:local, "characters") == damaged
+  tab.click("Download")
+  expect tab.downloads()[0].body == damaged
+}
