@@ -53,8 +53,8 @@ has only been tried in Chromium.
    form was opened, the form says so, fills in the fields that you left alone, and waits for you to try
    again.
 8. **The set is replaced or reset only after a yes.** If the saved set can't be read, the page says so
-   and uses the starter. The next edit, file or Reset takes its place, and the browser keeps the
-   damaged text under `characters.unread`.
+   and uses the starter. Download then gives the damaged text, to mend and open again, and edits are
+   refused until you open a file or press Reset.
 
 ### Proved, for any set and any pins
 
@@ -105,7 +105,7 @@ Searching and stepping can't depend on meanings, since they're given only an `At
 - Either leaves the other entries as they were, and changes nothing if it's refused.
 - No handler on any screen replaces or resets the set unless it asked a question and got a yes. This
   assumes Stet's experimental model of a page. What the question says is only tested, and so is that
-  storing a single edit, which needs no yes, keeps the rest of the set.
+  storing a single edit, which needs no yes, keeps the rest of the set and leaves a damaged one alone.
 
 **The study list** (notebook.stet)
 

@@ -7,8 +7,10 @@ import ./set_file { read_set, write_set }
 import ./spare_font/install { install_spare_font }
 import ./starter { starter_set }
 
+const key = "characters"
+
 // Nothing saved, or an empty text, stands for the starter set.
-live saved = storage.slot("characters", Text(), from_text: if_readable, to_text: as_it_is)
+live saved = storage.slot(key, Text(), from_text: if_readable, to_text: as_it_is)
 
 pub live set = set_in(@saved.value)
 pub live is_edited = not @saved.value.is_empty() or @saved.is_unreadable
@@ -25,6 +27,14 @@ pub fn save(entry: Entry, seen: Entry?) fails Problem { revise(set => set.save(e
 pub fn remove(seen: Entry) fails Problem { revise(set => set.remove(seen)) }
 
 fn revise(make_change: pure fn(edit Characters) fails Flaw | Refusal) fails Problem {
+  // The edit would be made to the starter, and saved over her own set.
+  @saved.read_again()
+  if @saved.is_unreadable {
+    fail Problem {
+      message: "That would replace your saved set, which couldn't be read. Download it to mend it, or Reset.",
+    }
+  }
+
   @saved.change(text => {
     var newest = set_in(text)
     make_change(edit newest) catch e {
@@ -36,6 +46,12 @@ fn revise(make_change: pure fn(edit Characters) fails Flaw | Refusal) fails Prob
 
     text = write_set(newest)
   })
+}
+
+// A saved set that can't be read is given as it is, so that she can mend it.
+pub fn text_to_download() -> Text {
+  if @saved.is_unreadable and Storage.get(:local, key) is some(damaged) { return damaged }
+  write_set(@set)
 }
 
 pub fn replace_with(other: Characters) { @saved.set(write_set(other)) }

@@ -5,12 +5,11 @@ import widgets/dialog
 import widgets/toasts
 import ./draft { read_set_or_explain }
 import ./library
-import ./set_file { write_set }
 
 var files_opened = 0
 
 pub view SetActions() {
-  <button class="ghost" on.click={Files.download(File([write_set(library.set)], "characters.txt"))}>
+  <button class="ghost" on.click={Files.download(File([library.text_to_download()], "characters.txt"))}>
     <Icon name={icons.download}/>"Download"
   </button>
   <label class="button ghost">
