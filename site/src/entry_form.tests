@@ -173,3 +173,18 @@ test "a form that was left open says so before it brings back a deleted characte
   first.click("Save")
   expect second.texts(css(".meaning")) == ["forest"]
 }
+
+test "an entry is said to be saved only if it was" {
+  tab = open_tab("/?at=森")
+  tab.set_storage_full(true)
+  tab.click("Edit this entry")
+  tab.type("Meaning", "deep woods")
+  tab.click("Save")
+  expect not tab.is_visible("森 is saved.")
+  tab.set_storage_full(false)
+  tab.click("Edit this entry")
+  tab.click("Save")
+  expect tab.is_visible("森 is saved.")
+  tab.reload()
+  expect tab.texts(css(".meaning")) == ["deep woods"]
+}

@@ -75,3 +75,11 @@ test "Undo brings a part back with the position that it was pinned in" {
   tab.click("Undo")
   expect tab.texts(css(".parts .answer button")) == ["Pin 木 on the left"]
 }
+
+test "a study list that can't be read isn't passed off as an empty one" {
+  tab = open_tab("/?screen=study")
+  tab.store(:local, "notebook", `{"pins":[],"parts":[["木","sideways"]],"kept":[["森",[]]]}`)
+  tab.reload()
+  expect tab.texts(css("main .alert"))
+    == ["Your saved study list couldn't be read. Pinning or keeping anything starts a new one."]
+}
