@@ -29,3 +29,28 @@ test "random clicking and typing never breaks the page" {
   set_time_limit(2m)
   for screen in ["explore", "study", "set"] { open_tab("/?screen={screen}").run_random_steps(40) }
 }
+
+// Each slot that holds the reader's work, and the clicks that save to it.
+table Work | slot: Str    | name: Str    | clicks: List<Str> {
+  set      | "characters" | "set"        | ["Edit this entry", "Save"]
+  notebook | "notebook"   | "study list" | ["Keep for study"]
+}
+
+test "while her work can't be read or saved, every screen says so, and none says that all is well" {
+  set_time_limit(2m)
+  (work, is_full) = (each(Work.all), each(true, false))
+  tab = open_tab("/")
+  expect tab.count(css("main .alert")) == 0
+  if is_full {
+    tab.set_storage_full(true)
+    for control in work.clicks { tab.click(control) }
+  } else {
+    tab.store(:local, work.slot, "damaged")
+  }
+
+  expect tab.count(css("[data-kind=success]")) == 0
+  for screen in Screen.all {
+    tab.click(screen.label)
+    expect tab.count(css("main .alert")) == 1 and tab.has_text(css("main .alert"), work.name)
+  }
+}
