@@ -55,6 +55,8 @@ has only been tried in Chromium.
 8. **The set is replaced or reset only after a yes.** If the saved set can't be read, the page says so
    and uses the starter. Download then gives the damaged text, to mend and open again, and edits are
    refused until you open a file or press Reset.
+9. **Trouble with storage is never hidden.** Every screen has a warning for as long as the set or the
+   study list can't be read, or has changes that the browser wouldn't save.
 
 ### Proved, for any set and any pins
 

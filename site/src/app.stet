@@ -45,9 +45,7 @@ view Page() {
     <search><LookupField/></search>
   </header>
   <main>
-    if library.is_unreadable {
-      <p class="alert warning">"Your saved set couldn't be read, so this is the starter set."</p>
-    }
+    <StorageWarnings/>
     match address.screen {
       :explore => <Workbench/>
       :study => <StudyList/>
@@ -58,6 +56,24 @@ view Page() {
   <dialog.ConfirmDialog/>
   <toasts.ToastList/>
   <tooltips.Tooltips/>
+}
+
+// Each stays for as long as the page shows something other than what the browser has kept.
+view StorageWarnings() {
+  if library.is_unreadable {
+    <p class="alert warning">"Your saved set couldn't be read, so this is the starter set."</p>
+  }
+  if library.is_unsaved {
+    <p class="alert warning">"Your latest edits to the set aren't saved. Download it to keep them."</p>
+  }
+  if desk.is_unreadable {
+    <p class="alert warning">
+      "Your saved study list couldn't be read. Pinning or keeping anything starts a new one."
+    </p>
+  }
+  if desk.is_unsaved {
+    <p class="alert warning">"The latest changes to your pins and study list aren't saved."</p>
+  }
 }
 
 view Screens() {

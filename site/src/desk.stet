@@ -11,6 +11,8 @@ live saved = storage.slot("notebook", Notebook())
 pub live pins = @saved.value.pins
 pub live parts = @saved.value.parts
 pub live kept = @saved.value.kept
+pub live is_unreadable = @saved.is_unreadable
+pub live is_unsaved = @saved.has_failed
 pub live study_count = @parts.size + @kept.size
 pub live candidates = if @pins.is_empty() { [] } else { search(library.set.atlas, @pins) }
 

@@ -51,7 +51,10 @@ view EntryForm(start: EntryDraft, original: Entry?) {
       return
     }
 
-    toasts.show("{@typed.glyph.trim()} is saved.", kind: :success)
+    if not library.is_unsaved {
+      toasts.show("{@typed.glyph.trim()} is saved.", kind: :success)
+    }
+
     @editing = none
   }
 

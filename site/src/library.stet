@@ -15,6 +15,7 @@ live saved = storage.slot(key, Text(), from_text: if_readable, to_text: as_it_is
 pub live set = set_in(@saved.value)
 pub live is_edited = not @saved.value.is_empty() or @saved.is_unreadable
 pub live is_unreadable = @saved.is_unreadable
+pub live is_unsaved = @saved.has_failed
 
 task cover_missing_glyphs {
   restart on @saved.value
