@@ -188,3 +188,13 @@ test "an entry is said to be saved only if it was" {
   tab.reload()
   expect tab.texts(css(".meaning")) == ["deep woods"]
 }
+
+test "Escape in a part's field doesn't throw away the whole form" {
+  tab = open_tab("/?at=杏")
+  tab.click("Add it to the set")
+  tab.type("Meaning", "apricot")
+  tab.type("The left part", "treee")
+  tab.press("escape")
+  tab.click("Keep editing")
+  expect tab.value("Meaning") == "apricot" and tab.value("The left part") == "treee"
+}
