@@ -198,3 +198,34 @@ test "Escape in a part's field doesn't throw away the whole form" {
   tab.click("Keep editing")
   expect tab.value("Meaning") == "apricot" and tab.value("The left part") == "treee"
 }
+
+const changes: List<(Str, Str)> = [
+  ("Meaning", "deep woods"),
+  ("Readings", "SHIN"),
+  ("Layout", "Side by side"),
+  ("The top part", "口"),
+  ("Variant form of", "林"),
+  ("Note", "A note."),
+]
+
+test "whatever she has changed, however often she presses Escape, it goes only after a yes" {
+  set_time_limit(2m)
+  (field, text) = each(changes)
+  tab = open_tab("/?at=森")
+  tab.click("Edit this entry")
+  tab.type(field, text)
+  typed = tab.value(field)
+  tab.focus("Character")
+  for _ in 0..4 { tab.press("escape") }
+  expect tab.value(field) == typed
+  tab.press("escape")
+  tab.click("Throw it away")
+  expect tab.count(css("dialog")) == 0 and tab.stored(:local, "characters") is none
+}
+
+test "Escape closes a form that she hasn't changed" {
+  tab = open_tab("/")
+  tab.click("Edit this entry")
+  tab.press("escape")
+  expect tab.count(css("dialog")) == 0
+}
