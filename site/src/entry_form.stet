@@ -68,8 +68,14 @@ view EntryForm(start: EntryDraft, original: Entry?) {
     @editing = none
   }
 
-  // A stray click outside mustn't throw away what's been typed, so this is an AlertDialog.
-  <dialog.AlertDialog aria-label={@title} on.close={@editing = none}>
+  action close_unless_typed_in() {
+    skip if running
+
+    if @typed == start or await confirm_discard() { @editing = none }
+  }
+
+  // A stray click or Escape mustn't throw away what's been typed. An AlertDialog ignores the click.
+  <dialog.AlertDialog aria-label={@title} on.close={close_unless_typed_in()}>
     <form on.submit={save()}>
       <h2>{@title}</h2>
       <Fields typed={edit @typed} is_new={@seen is none}/>
@@ -127,6 +133,15 @@ view GlyphField(label: Str, edit text: Text) {
       view row(entry) { <EntryOption entry={entry}/> }
     </combobox.Combobox>
   </label>
+}
+
+fn confirm_discard() -> Bool {
+  await dialog.confirm(
+    "Throw away what you've typed?",
+    accept: "Throw it away",
+    decline: "Keep editing",
+    is_destructive: true,
+  )
 }
 
 action offer_undo(entry: Entry) {
