@@ -229,3 +229,27 @@ test "Escape closes a form that she hasn't changed" {
   tab.press("escape")
   expect tab.count(css("dialog")) == 0
 }
+
+// Deletes 森, 林 and 木 in turn, so that there's an Undo for each.
+fn delete_a_forest() -> BrowserTab {
+  tab = open_tab("/?screen=set")
+  tab.store(:local, "characters", "口\n木\n林 | beside 木木\n森 | stack 木林")
+  for glyph in "森林木".chars {
+    tab.click("Edit {glyph}")
+    tab.click("Delete")
+  }
+
+  tab
+}
+
+// The newest toast is the first, counting from 1.
+fn undo(tab: BrowserTab, toast: Int) {
+  tab.click(css("[data-kind]:nth-of-type({toast}) button", text: "Undo"))
+}
+
+test "an Undo that comes too soon can be tried again" {
+  tab = delete_a_forest()
+  undo(tab, 2)
+  expect tab.is_visible("林 needs 木, which isn't in the set. Add that first.")
+  expect tab.count("Undo") == 3
+}
