@@ -253,3 +253,15 @@ test "an Undo that comes too soon can be tried again" {
   expect tab.is_visible("林 needs 木, which isn't in the set. Add that first.")
   expect tab.count("Undo") == 3
 }
+
+test "in whatever order she starts to undo deletions, she can get everything back" {
+  set_time_limit(2m)
+  tab = delete_a_forest()
+  undo(tab, each(1, 2, 3))
+  undo(tab, each(1, 2))
+  for _ in 0..6 {
+    if tab.count("Undo") > 0 { undo(tab, tab.count("Undo")) }
+  }
+
+  expect glyphs_in(tab, "tbody") == "森林木口" and tab.count("Undo") == 0
+}
