@@ -147,7 +147,14 @@ fn confirm_discard() -> Bool {
 action offer_undo(entry: Entry) {
   overlap if running
 
-  if await toasts.show_with_button("{entry.glyph} is deleted.", "Undo") {
-    library.save(entry, none) catch e { toasts.show(e.message, kind: :error) }
+  // This is the last copy of the entry, so an Undo that's refused is offered again.
+  var is_wanted = await toasts.show_with_button("{entry.glyph} is deleted.", "Undo")
+  while is_wanted {
+    library.save(entry, none) catch e {
+      is_wanted = await toasts.show_with_button(e.message, "Undo", kind: :error, duration: 0s)
+      continue
+    }
+
+    return
   }
 }
