@@ -25,3 +25,11 @@ test "a reading needs no macron, and a pasted word offers each of its characters
   tab.type(field, "zebra")
   expect tab.is_visible("Nothing in this set goes by that.")
 }
+
+test "a meaning is found as the page shows it, and a common reading leaves nobody out" {
+  tab = open_tab("/")
+  tab.type(field, "demon, magic")
+  expect glyphs_in(tab, ".option") == "魔"
+  tab.type(field, "shō")
+  expect glyphs_in(tab, ".option").contains("照")
+}
