@@ -115,3 +115,9 @@ test "a deep piece is pinned by its place in the whole character, which it then 
   tab.click("Pin 古 in the middle")
   expect glyphs_in(tab, ".candidates").contains("湖") and glyphs_in(tab, ".matched") == "古"
 }
+
+test "a part that only one character has is offered from the start, and finds it" {
+  tab = open_tab("/")
+  tab.click("Pin ヨ")
+  expect glyphs_in(tab, ".candidates") == "雪"
+}
