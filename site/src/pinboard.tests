@@ -1,6 +1,7 @@
 import test_tabs { css, open_tab }
 import ./reader { FullFonts, glyphs_in }
 import ./spare_font/install { Fonts }
+import ./starter { starter_set }
 
 with test_tabs, Fonts = FullFonts {}
 
@@ -120,4 +121,12 @@ test "a part that only one character has is offered from the start, and finds it
   tab = open_tab("/")
   tab.click("Pin ヨ")
   expect glyphs_in(tab, ".candidates") == "雪"
+}
+
+test "before anything is pinned, a shape is offered just when it would find some other character" {
+  atlas = starter_set().atlas
+  useful = atlas.shapes.keys()
+    .filter(glyph => search(atlas, [Pin { glyph }]).any(found => found.glyph != glyph))
+  offered = glyphs_in(open_tab("/"), ".next-parts").chars.list()
+  expect useful.filter(glyph => not offered.has(glyph)) == [] and offered.size == useful.size
 }
