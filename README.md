@@ -126,7 +126,7 @@ Searching and stepping can't depend on meanings, since they're given only an `At
 The proofs stop at plain values, so none covers what's drawn, or how the set is kept as text.
 
 - What the views pass to the proved functions, and how they show the answers. Before anything is
-  pinned, they leave out the next parts that only one character has.
+  pinned, they don't offer a character that would lead only to itself.
 - That no screen lists characters without the caution in some other way. The test goes over every
   screen, and names each place that needs none. Nicknames' quotes and the notes are tested too.
 - The text format, and that a sound file is accepted. Runs of edits are compared with a plain list,

@@ -4,7 +4,7 @@ import ./address
 import ./desk
 import ./library
 import ./places { Place }
-import ./search { Pin, next_parts, search }
+import ./search { NextPart, Pin, next_parts, search }
 import ./tiles { Glyph, LookalikeTile, Lookalikes, PlaceIcon }
 
 pub view Pinboard() {
@@ -117,10 +117,14 @@ view NoCandidates() {
   }
 }
 
+// With no other pins, a character is always among its own candidates, and a bare part never is.
+fn leads_only_to_itself(part: NextPart) -> Bool {
+  part.remaining == 1 and not library.set.atlas.shapes[part.glyph].is_only_a_part
+}
+
 view NextParts() {
-  // Before anything is pinned, a character that's in no other would only lead to itself.
   live parts = next_parts(library.set.atlas, desk.pins)
-    .filter(part => { part.remaining > 1 or not desk.pins.is_empty() })
+    .filter(part => not (desk.pins.is_empty() and leads_only_to_itself(part)))
 
   if @parts.is_empty() or desk.candidates.size == 1 { return }
   <h3>

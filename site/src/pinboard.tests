@@ -97,7 +97,7 @@ test "the number on a next part respects the pins' positions, and is what pinnin
   expect glyphs_in(tab, ".candidates") == "侍"
 }
 
-test "before anything is pinned, a piece is offered only if it leaves two or more" {
+test "before anything is pinned, a character that's in no other isn't offered" {
   tab = open_tab("/")
   tab.store(:local, "characters", "木\n口\n林 | beside 木木\n森 | stack 木林")
   expect glyphs_in(tab, ".next-parts") == "木林"
