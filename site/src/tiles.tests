@@ -38,13 +38,19 @@ test "no screen lists lookalikes without the caution" {
   expect_cautions_on_every_screen(tab)
 }
 
-test "a character's own parts have their own caution, and a lone candidate needs none" {
+test "a character's own parts have their own caution" {
   tab = open_tab("/?at=森")
   expect tab.is_visible(
     "The shapes that it's drawn from. Their own meanings needn't add up to its meaning."
   )
-  tab.click("Pin this shape")
-  expect glyphs_in(tab, ".candidates") == "森" and tab.count(css(".pinboard .caution")) == 0
+}
+
+test "a lone candidate has the caution, since the pins above it show their meanings" {
+  tab = open_tab("/")
+  tab.click("Pin 月")
+  tab.click("Pin 干")
+  expect tab.texts(css(".phrase b")) == ["moon, month", "dry"]
+  expect glyphs_in(tab, ".candidates") == "肝" and tab.count(css(".pinboard .caution")) == 1
 }
 
 // The markup is searched too, since a tooltip or a label could give the nickname as a meaning.
