@@ -10,7 +10,6 @@ with test_tabs, Fonts = FullFonts {}
 const needs_no_caution: List<Str> = [
   ".seal", ".trail > a", ".portrait h1", ".variants > a", ".branches", ".leaf", ".missing h1",
   ".step-out hgroup", ".bubble", ".pins", ".next-parts", ".summary", ".cards", "tbody",
-  ".candidates > :only-child",
 ]
 
 // Every character on the page that's in none of those places, and has no caution beneath its list.
