@@ -117,8 +117,8 @@ Searching and stepping can't depend on meanings, since they're given only an `At
 
 ### Checked by the compiler
 
-- A lookalike's tile can only be drawn inside the view that adds rule 6's caution (tiles.stet). A
-  lone candidate goes without it, and the diagram under Step in has a sentence of its own.
+- A lookalike's tile can only be drawn inside the view that adds rule 6's caution (tiles.stet). The
+  diagram under Step in has a sentence of its own.
 - Only seven functions write to the browser's storage, and app.stet names them.
 
 ### Only tested

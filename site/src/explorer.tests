@@ -37,7 +37,7 @@ test "repeats are counted, and variants are listed apart" {
 
 test "each list of lookalikes says that a shape isn't a meaning" {
   tab = open_tab("/?at=寺")
-  caution = "These share a shape. That doesn't show that they share a meaning."
+  caution = "Sharing a shape doesn't show that characters share a meaning."
   expect tab.texts(css(".step-out .caution")) == [caution]
   expect tab.texts(css(".step-sideways .caution")) == [caution]
   tab.visit("/?at=氵")

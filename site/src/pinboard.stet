@@ -91,7 +91,7 @@ view Candidates() {
   if desk.candidates.is_empty() {
     <NoCandidates/>
   } else {
-    <Lookalikes is_alone={desk.candidates.size == 1}>
+    <Lookalikes>
       view lists(cautioned) {
         <ul class="tiles candidates">
           for found in desk.candidates {

@@ -10,13 +10,10 @@ pub view Glyph(glyph: Char, ...span) {<span lang="ja" ...>"{glyph}"</span>}
 // Only Lookalikes makes one of these, so a list of tiles that leaves out the caution won't compile.
 pub check Cautioned {}
 
-// Characters that are listed together because of how they look. One that's alone, with nothing to
-// be compared with, needs no caution.
-pub view Lookalikes(is_alone: Bool = false, lists: view(Cautioned)) {
+// Characters that are listed together because of how they look.
+pub view Lookalikes(lists: view(Cautioned)) {
   lists(Cautioned {})
-  if not is_alone {
-    <p class="hint caution">"These share a shape. That doesn't show that they share a meaning."</p>
-  }
+  <p class="hint caution">"Sharing a shape doesn't show that characters share a meaning."</p>
 }
 
 pub view LookalikeTile(glyph: Char, cautioned: Cautioned, children: view()) {
