@@ -64,7 +64,9 @@ view StorageWarnings() {
     <p class="alert warning">"Your saved set couldn't be read, so this is the starter set."</p>
   }
   if library.is_unsaved {
-    <p class="alert warning">"Your latest edits to the set aren't saved. Download it to keep them."</p>
+    <p class="alert warning">
+      "Your latest edits to the set aren't saved. Download it to keep them."
+    </p>
   }
   if desk.is_unreadable {
     <p class="alert warning">

@@ -9,7 +9,10 @@ import ./library
 var files_opened = 0
 
 pub view SetActions() {
-  <button class="ghost" on.click={Files.download(File([library.text_to_download()], "characters.txt"))}>
+  <button
+    class="ghost"
+    on.click={Files.download(File([library.text_to_download()], "characters.txt"))}
+  >
     <Icon name={icons.download}/>"Download"
   </button>
   <label class="button ghost">
