@@ -114,6 +114,7 @@ Searching and stepping can't depend on meanings, since they're given only an `At
 - A part that's pinned is then on the study list, as is a character that's kept.
 - A pin is moved or taken out just when it's still the one that the reader saw, and no other pin is.
 - Of the notebook's operations, only a removal takes anything off the list, and it takes just that one.
+- None of them changes any card but the one that it's about, and only those about pins change the pins.
 
 ### Checked by the compiler
 

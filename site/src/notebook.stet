@@ -20,6 +20,9 @@ pub type Notebook {
       and (every glyph, clues in old @kept { @kept.get(glyph) == clues })
   }
 
+  // In the same way, only the methods that are about pins change them.
+  claim every method except [pin, adjust, unpin, clear_pins, forget_places] { @pins == old @pins }
+
 pub Notebook is Json
 
 pub fn Notebook.new() -> Notebook { Notebook {} }
@@ -29,7 +32,7 @@ pub fn Notebook.pin(edit self, pin: Pin) -> Bool {
   claim result == (old @pins.size < max_pins)
   claim if result { @pins == old @pins + [pin] } else { identical(self, old self) }
   claim if result { @parts.get(pin.glyph) == pin.place }
-  claim loses_no_study(old self, self)
+  claim touches_only_the_part(old self, self, pin.glyph)
 
   if @pins.size == max_pins { return false }
   @pins.push(pin)
@@ -47,7 +50,7 @@ pub fn Notebook.adjust(edit self, index: Int, seen: Pin, place: Place, takes_var
     identical(self, old self)
   }
 
-  claim loses_no_study(old self, self)
+  claim touches_only_the_part(old self, self, seen.glyph)
 
   if @pins.get(index) != seen { return }
   @pins[index] = Pin { glyph: seen.glyph, place, takes_variants }
@@ -56,13 +59,13 @@ pub fn Notebook.adjust(edit self, index: Int, seen: Pin, place: Place, takes_var
 
 pub fn Notebook.unpin(edit self, index: Int, seen: Pin) {
   claim @pins == if old @pins.get(index) == seen { (old @pins).without(index) } else { old @pins }
-  claim loses_no_study(old self, self)
+  claim has_the_same_study(old self, self)
 
   if @pins.get(index) == seen { _ = @pins.remove(index) }
 }
 
 pub fn Notebook.clear_pins(edit self) {
-  claim @pins.is_empty() and loses_no_study(old self, self)
+  claim @pins.is_empty() and has_the_same_study(old self, self)
 
   @pins.clear()
 }
@@ -70,7 +73,7 @@ pub fn Notebook.clear_pins(edit self) {
 pub fn Notebook.forget_places(edit self) {
   claim @pins.size == old @pins.size
   claim every at, pin in old @pins { @pins[at] == Pin { ..pin, place: :anywhere } }
-  claim loses_no_study(old self, self)
+  claim has_the_same_study(old self, self)
 
   @pins = @pins.map(pin => Pin { ..pin, place: :anywhere })
 }
@@ -78,12 +81,15 @@ pub fn Notebook.forget_places(edit self) {
 // This and `keep` leave what's there already, so a late Undo can't replace something newer.
 pub fn Notebook.restore_part(edit self, glyph: Char, place: Place) {
   claim @parts.get(glyph) == ((old @parts).get(glyph) else place)
+  claim touches_only_the_part(old self, self, glyph)
 
   if not @parts.has(glyph) { @parts[glyph] = place }
 }
 
 pub fn Notebook.keep(edit self, glyph: Char, clues: [Pin]) {
   claim if not (old @kept).has(glyph) { @kept.get(glyph) == clues.list() }
+  claim @parts == old @parts
+  claim every other: Char { other == glyph or @kept.get(other) == (old @kept).get(other) }
 
   if not @kept.has(glyph) { @kept[glyph] = clues.list() }
 }
@@ -104,6 +110,13 @@ pub fn Notebook.drop_kept(edit self, glyph: Char) {
   @kept.retain((other, _) => other != glyph)
 }
 
-spec fn loses_no_study(before: Notebook, after: Notebook) -> Bool {
-  after.kept == before.kept and (every glyph, _ in before.parts { after.parts.has(glyph) })
+spec fn has_the_same_study(before: Notebook, after: Notebook) -> Bool {
+  after.kept == before.kept and after.parts == before.parts
+}
+
+spec fn touches_only_the_part(before: Notebook, after: Notebook, glyph: Char) -> Bool {
+  after.kept == before.kept
+    and (every other: Char {
+      other == glyph or after.parts.get(other) == before.parts.get(other)
+    })
 }
