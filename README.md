@@ -9,6 +9,26 @@ has only been tried in Chromium.
     stet test           # runs the tests, some of them in Chromium
     stet release        # writes the site to site/dist, which works from any folder
 
+## Open questions for the owner
+
+The spec doesn't settle these. Each says what the page does today, and then what it could do.
+
+1. **Should the starter take more characters apart?** 鳥, 馬, 首 and 鬼 are among those left whole, so
+   four dots don't find 鳥, and 田 doesn't find 魔. More breakdowns would find them, and lengthen every
+   list of candidates. The set also needs checking against a dictionary.
+2. **Should a step sideways cross layouts?** It keeps the layout, so 休 doesn't lead to 保, whose right
+   side is recorded as two parts. 本, 未 and 末 have the same parts, so they don't lead to each other.
+3. **Should a study card keep its position?** It has the one that its part was last pinned in, so "+1"
+   turns "木 on the left" into "木 anywhere". It could keep the last definite one, or all of them.
+4. **Should a damaged study list be recoverable?** The page warns, and the next pin starts a new list.
+   The browser keeps the first damaged text under `notebook.unread`, which the page never shows. It
+   could ask first and offer a download, as it does for the set.
+5. **Should work outlast a crash?** A browser that's killed can lose its last minute of saves, and a
+   reload loses a form that's half typed. Stet's `:unsent` area would keep both, but what readers have
+   saved would have to be moved there, where an older build wouldn't find it.
+6. **Should clearing the pins have an Undo?** "Clear pins" and "Next word" have none, and only a
+   tooltip says that the second clears them. The parts stay on the study list.
+
 ## Using it
 
 - **Explore.** Look up a character that you know by its meaning or reading, or paste it. Step *in* to
@@ -20,7 +40,8 @@ has only been tried in Chromium.
   Cover the answers to test yourself.
 - **Edit the set.** Add, change or delete entries, link variant forms, and download or open the set
   as text. Pins, the study list and edits are kept in your browser. Once you've edited the set, you
-  keep your own copy until you press Reset.
+  keep your own copy until you press Reset. Escape asks before it closes a form that you've typed in.
+  A deletion can be undone for ten seconds, and an Undo that's refused is offered again.
 
 ## The rules that it keeps
 
@@ -133,8 +154,9 @@ The proofs stop at plain values, so none covers what's drawn, or how the set is 
 - The text format, and that a sound file is accepted. Runs of edits are compared with a plain list,
   through the saved text, and every character that the form accepts is read back.
 - Storage, Undo, and two tabs at once.
-- The lookup, the order of the tiles under Step out and Step sideways, which of two main positions a
-  pin button prefers, the words of each refusal, the practice panel and the spare font.
+- That the lookup finds each entry by its names, the order of the tiles under Step out and Step
+  sideways, which of two main positions a pin button prefers, the words of each refusal, the practice
+  panel and the spare font.
 
 The positions and the search are also compared with plain models.
 
@@ -142,9 +164,11 @@ The positions and the search are also compared with plain models.
 
 The starter set has 508 characters and 59 other parts. It was written from memory and hasn't been
 compared with a dictionary, so a reading, a breakdown or a note may be wrong. It gives one or two
-readings for each character, in Latin letters. A search sees only the parts that the set records: 鳥,
-for one, is left whole, so its four dots aren't found. Four katakana, ナ, ク, ヨ and ノ, stand in for
-parts that few fonts have.
+readings for each character, in Latin letters. A search sees only the parts that the set records.
+Four katakana, ナ, ク, ヨ and ノ, stand in for parts that few fonts have.
+
+Nothing bounds a search's time. Six pins can take a few seconds on a made-up character that has one
+part fourteen times.
 
 ## How it's made
 
