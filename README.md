@@ -9,30 +9,11 @@ has only been tried in Chromium.
     stet test           # runs the tests, some of them in Chromium
     stet release        # writes the site to site/dist, which works from any folder
 
-## Open questions for the owner
-
-The spec doesn't settle these. Each says what the page does today, and then what it could do.
-
-1. **Should the starter take more characters apart?** 鳥, 馬, 首 and 鬼 are among those left whole, so
-   four dots don't find 鳥, and 田 doesn't find 魔. More breakdowns would find them, and lengthen every
-   list of candidates. The set also needs checking against a dictionary.
-2. **Should a step sideways cross layouts?** It keeps the layout, so 休 doesn't lead to 保, whose right
-   side is recorded as two parts. 本, 未 and 末 have the same parts, so they don't lead to each other.
-3. **Should a study card keep its position?** It has the one that its part was last pinned in, so "+1"
-   turns "木 on the left" into "木 anywhere". It could keep the last definite one, or all of them.
-4. **Should a damaged study list be recoverable?** The page warns, and the next pin starts a new list.
-   The browser keeps the first damaged text under `notebook.unread`, which the page never shows. It
-   could ask first and offer a download, as it does for the set.
-5. **Should work outlast a crash?** A browser that's killed can lose its last minute of saves, and a
-   reload loses a form that's half typed. Stet's `:unsent` area would keep both, but what readers have
-   saved would have to be moved there, where an older build wouldn't find it.
-6. **Should clearing the pins have an Undo?** "Clear pins" and "Next word" have none, and only a
-   tooltip says that the second clears them. The parts stay on the study list.
-
 ## Using it
 
 - **Explore.** Look up a character that you know by its meaning or reading, or paste it. Step *in* to
-  its parts, *out* to the characters that hold it, or *sideways* to those that differ by one part.
+  its parts, *out* to the characters that hold it, or *sideways* to those that differ in one place or
+  have the same parts.
 - **Pin** the pieces that you can make out, up to six, and say where each one is. The candidates
   narrow as you go, and the page offers the pieces that would narrow them further. The manga panel
   has words to practice on.
@@ -78,6 +59,20 @@ The spec doesn't settle these. Each says what the page does today, and then what
    refused until you open a file or press Reset.
 9. **Trouble with storage is never hidden.** Every screen has a warning for as long as the set or the
    study list can't be read, or has changes that the browser wouldn't save.
+10. **A step sideways always leads back.** Each entry is listed once, none lists itself, and no heading
+    appears twice. Steps go by an entry's own parts, not those deeper down, and a linked form is a
+    different part. There are three kinds:
+    - *The same parts, as many of each,* in any layout or order, as in 未 and 末. These go first. An
+      entry with no parts has none.
+    - *The same layout, with one part changed,* as in 時 and 持.
+    - *Two parts and three,* where the same part is the whole left, right, top or bottom of both. The
+      step goes under the opposite side, so 保 is under 休's "A different right", or under "A different
+      middle" if both ends are shared. Wraps, boxes and "Drawn through each other" have no whole side.
+11. **A pin with no position never wipes one off the study list.** A part's first pin makes its card.
+    After that, the card's position is set by a new pin that has one, or by any of a pin's position
+    buttons, "Anywhere" included. Turning a pin's linked forms on or off doesn't move the card.
+12. **The starter only gains pieces.** Pins that found a character in the first starter still find it.
+    A set that a reader has saved stays as she saved it, so she gets the new pieces only by Reset.
 
 ### Proved, for any set and any pins
 
@@ -169,6 +164,14 @@ Four katakana, ナ, ク, ヨ and ノ, stand in for parts that few fonts have.
 
 Nothing bounds a search's time. Six pins can take a few seconds on a made-up character that has one
 part fourteen times.
+
+## Limits
+
+- The starter set hasn't been checked against a dictionary.
+- A damaged study list can't be recovered from the page. It warns, and the next pin starts a new list.
+  The browser keeps the first damaged text under `notebook.unread`, which the page never shows.
+- A browser that's killed can lose its last minute of saves, and a reload loses a form that's half typed.
+- "Clear pins" and "Next word" clear the pins with no Undo. The parts stay on the study list.
 
 ## How it's made
 
