@@ -149,6 +149,7 @@ The proofs stop at plain values, so none covers what's drawn, or how the set is 
 - The text format, and that a sound file is accepted. Runs of edits are compared with a plain list,
   through the saved text, and every character that the form accepts is read back.
 - Storage, Undo, and two tabs at once.
+- That the starter has every piece and link of the first one, which first_starter.txt records.
 - That the lookup finds each entry by its names, the order of the tiles under Step out and Step
   sideways, which of two main positions a pin button prefers, the words of each refusal, the practice
   panel and the spare font.
@@ -157,10 +158,11 @@ The positions and the search are also compared with plain models.
 
 ### Not checked
 
-The starter set has 508 characters and 59 other parts. It was written from memory and hasn't been
+The starter set has 508 characters and 62 other parts. It was written from memory and hasn't been
 compared with a dictionary, so a reading, a breakdown or a note may be wrong. It gives one or two
 readings for each character, in Latin letters. A search sees only the parts that the set records.
-Four katakana, ナ, ク, ヨ and ノ, stand in for parts that few fonts have.
+Four katakana, ナ, ク, ヨ and ノ, stand in for parts that few fonts have. The tops of 鳥 and 馬 have no
+character of their own, so they're recorded as the nearest shapes, 白 and 王, over the stroke ㇉.
 
 Nothing bounds a search's time. Six pins can take a few seconds on a made-up character that has one
 part fourteen times.

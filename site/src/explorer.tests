@@ -18,7 +18,7 @@ test "the first screen shows 林, and a step in each direction" {
 test "a reader steps out, in and sideways, and can find her way back" {
   tab = open_tab("/")
   tab.click("魔 demon, magic")
-  expect glyphs_in(tab, ".step-in") == "麻广林木木鬼"
+  expect glyphs_in(tab, ".step-in") == "麻广林木木鬼田儿厶"
   tab.click("麻 hemp")
   tab.click("店 shop")
   expect tab.texts(css(".trail a")) == ["林", "魔", "麻", "店"]
@@ -29,7 +29,7 @@ test "a reader steps out, in and sideways, and can find her way back" {
 test "repeats are counted, and variants are listed apart" {
   tab = open_tab("/?at=火")
   expect tab.texts(css(".variants a")) == ["灬"]
-  expect glyphs_in(tab, ".as_variant") == "照点焦黒墨魚鯨"
+  expect glyphs_in(tab, ".as_variant") == "照鳴点焦黒墨魚鯨鳥馬騎騒"
   expect glyphs_in(tab, ".tile:has(.mark)") == "炎談淡"
   expect tab.texts(css(".mark")) == ["×2", "×2", "×2"]
   expect tab.is_visible("It's all one piece, so there's no part to change.")

@@ -10,7 +10,7 @@ test "two trees find only characters with two, and three find the forest" {
   tab.click("Pin 木")
   expect glyphs_in(tab, ".candidates").contains("休")
   tab.click("Pin 1: one more")
-  expect glyphs_in(tab, ".candidates") == "林森麻禁魔摩歴暦梨磨"
+  expect glyphs_in(tab, ".candidates") == "林森麻禁摩歴暦梨磨魔"
   expect tab.texts(css(".count")) == ["10 candidates"] and tab.count(css(".pinboard .caution")) == 1
   expect tab.texts(css(".next-parts small")).first_items(2) == ["4", "2"]
   expect glyphs_in(tab, ".next-parts").starts_with("广厂")
@@ -61,7 +61,7 @@ test "a variant form matches through its link, until that's turned off" {
   tab = open_tab("/?at=火")
   tab.click("Pin this shape")
   tab.click("Pin 1: Bottom")
-  expect glyphs_in(tab, ".candidates") == "炎灰焦魚淡点黒照談鯨"
+  expect glyphs_in(tab, ".candidates") == "炎灰焦魚馬淡点黒鳥照騒鳴談鯨騎"
   tab.click("Also match its linked form 灬")
   expect glyphs_in(tab, ".candidates") == "炎灰淡談"
   tab.click("Pin 1: Left")

@@ -18,7 +18,7 @@ test "a file replaces the set once that's confirmed, and downloads as it was" {
   expect tab.is_disabled("Reset")
   open_file(tab, small_set)
   tab.click("Cancel")
-  expect size_shown(tab) == "508 characters and 59 other parts"
+  expect size_shown(tab) == "508 characters and 62 other parts"
   open_file(tab, small_set)
   tab.click("Use the file")
   expect size_shown(tab) == "2 characters and 1 other part" and glyphs_in(tab, "tbody") == "林⺍木"
@@ -47,8 +47,24 @@ test "a reset brings back the starter set, and leaves the study list" {
   tab.click("Reset")
   tab.click("Go back")
   tab.reload()
-  expect size_shown(tab) == "508 characters and 59 other parts" and tab.is_disabled("Reset")
+  expect size_shown(tab) == "508 characters and 62 other parts" and tab.is_disabled("Reset")
   expect tab.count(css(".alert")) == 0 and tab.texts(css("nav .badge")) == ["1"]
+}
+
+test "a saved set that leaves 鬼 whole stays so, through an edit, until it's reset" {
+  tab = open_tab("/?at=鬼")
+  tab.store(:local, "characters", "田\n儿\n厶\n鬼 | | ogre")
+  tab.reload()
+  tab.click("Edit this entry")
+  tab.type("Readings", "KI")
+  tab.click("Save")
+  expect tab.texts(css(".readings")) == ["KI"] and glyphs_in(tab, ".branches") == ""
+  tab.click("Edit the set")
+  expect size_shown(tab) == "4 characters and 0 other parts"
+  tab.click("Reset")
+  tab.click("Go back")
+  tab.click("Explore")
+  expect glyphs_in(tab, ".branches") == "田儿厶"
 }
 
 test "a reset that's canceled or dismissed keeps the edits" {

@@ -1,4 +1,8 @@
+import ./places { Place }
+import ./search { Pin, search }
 import ./set_file { write_set }
+
+const first_starter_text: Str = embed "first_starter.txt"
 
 test "the starter set is sound, and survives being saved" {
   set = read_set(starter_text)
@@ -25,5 +29,51 @@ test "the lookalikes that the notes call unlinked aren't linked" {
     ('氵', '冫'), ('礻', '衤'), ('口', '囗'), ('土', '士'), ('人', '入'), ('目', '罒'),
   ] {
     expect set.has(a) and set.has(b) and not set.atlas.are_linked(a, b)
+  }
+}
+
+// These pins find just these characters, in any order.
+fn expect_found(wanted: [(Char, Place)], glyphs: Str) {
+  expect found(wanted).sorted() == glyphs.chars.list().sorted()
+}
+
+fn found(wanted: [(Char, Place)]) -> List<Char> {
+  pins = wanted.map(((glyph, place)) => Pin { glyph, place })
+  search(starter_set().atlas, pins).map(it => it.glyph)
+}
+
+test "four dots at the bottom find 鳥 and 馬, whose notes say that they aren't fire" {
+  expect_found([('灬', :bottom)], "鳥馬鳴騎騒照談淡炎灰点焦黒魚鯨")
+  for glyph in "鳥馬".chars {
+    entry = starter_set().entry(glyph) else panic("{glyph} is in the starter")
+    expect entry.gloss.note.contains("dots aren't fire")
+  }
+}
+
+test "小 is at the bottom of 糸, and 人 is at the top of 金" {
+  (small, person) = (found([('小', :bottom)]), found([('人', :top)]))
+  expect small.has('糸') and small.has('絵') and person.has('金') and person.has('銀')
+}
+
+test "鬼 has three separate pieces, which a pinned 鬼 uses up" {
+  expect_found([('木', :anywhere), ('木', :anywhere), ('田', :anywhere)], "魔")
+  expect_found([('田', :anywhere), ('儿', :anywhere), ('厶', :anywhere)], "鬼魂魅魔")
+  expect_found([('田', :top), ('儿', :bottom), ('厶', :right)], "鬼魂")
+  expect_found([('鬼', :anywhere), ('田', :anywhere)], "")
+}
+
+test "目 is in 首" {
+  expect_found([('辶', :anywhere), ('目', :anywhere)], "道導")
+  expect found([('目', :bottom)]).has('首')
+}
+
+// A search goes by nothing but a character's pieces and the links, so this covers any pins at all.
+test "every piece and link of the first starter is still there, in the same place" {
+  (first, now) = (read_set(first_starter_text).atlas, starter_set().atlas)
+  expect first.shapes.size == 508 + 59
+  for glyph, shape in first.shapes {
+    expect first.pieces_of(glyph).all(piece => now.pieces_of(glyph).has(piece))
+    expect now.shapes[glyph].variant_of == shape.variant_of
+    expect now.shapes[glyph].is_only_a_part == shape.is_only_a_part
   }
 }

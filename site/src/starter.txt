@@ -57,6 +57,9 @@
 *龰 | | foot below
 *丆 | | bar and tick
 *⺍ | | three sparks
+*幺 | | short thread
+*䒑 | | horns on a bar
+*㇉ | | bent hook
 *ナ | | reaching hand
 *ク | | hooked top
 *ヨ | | rake
@@ -132,7 +135,6 @@
 央 | | center | Ō
 毎 | | every | MAI
 米 | | rice | BEI, kome
-糸 | | thread | SHI, ito
 羊 | | sheep | YŌ, hitsuji
 羽 | | feather | U, hane
 耳 | | ear | JI, mimi
@@ -142,14 +144,9 @@
 亦 | | also | EKI, mata
 車 | | vehicle | SHA, kuruma
 亜 | | sub-, Asia | A
-金 | | gold, money | KIN, kane
 門 | | gate | MON, kado
 雨 | | rain | U, ame
 非 | | not | HI
-首 | | neck | SHU, kubi
-馬 | | horse | BA, uma
-鳥 | | bird | CHŌ, tori
-鬼 | | ogre | KI, oni
 
 # A simpler character with a stroke or two more.
 千 | overlay 十ノ | thousand | SEN, chi
@@ -350,6 +347,8 @@
 孝 | roof 耂子 | filial duty | KŌ
 教 | beside 孝攵 | teach | KYŌ, oshieru
 都 | beside 者阝 | metropolis | TO, miyako
+首 | stack 䒑自 | neck | SHU, kubi
+鬼 | two_below 田儿厶 | ogre | KI, oni | | The top began as a head, and not a field.
 魂 | beside 云鬼 | soul | KON, tamashii
 魅 | sled 鬼未 | charm | MI
 
@@ -516,6 +515,8 @@
 狂 | beside 犭王 | go mad | KYŌ, kuruu
 独 | beside 犭虫 | alone | DOKU, hitori
 特 | beside 牛寺 | special | TOKU
+鳥 | stack3 白㇉灬 | bird | CHŌ, tori | | It's a picture of a bird. Its four dots aren't fire, and its head only looks like 白.
+馬 | stack3 王㇉灬 | horse | BA, uma | | It's a picture of a horse. Its four dots aren't fire, and its mane only looks like 王.
 騎 | beside 馬奇 | horse rider | KI
 騒 | two_right 馬又虫 | noisy | SŌ, sawagu
 蚊 | beside 虫文 | mosquito | ka
@@ -534,6 +535,7 @@
 砂 | beside 石少 | sand | SA, suna
 破 | beside 石皮 | tear, break | HA, yaburu
 研 | beside 石开 | sharpen | KEN, togu
+金 | stack3 人干䒑 | gold, money | KIN, kane
 銀 | beside 金艮 | silver | GIN
 針 | beside 金十 | needle | SHIN, hari
 鐘 | beside 金童 | bell | SHŌ, kane
@@ -562,6 +564,7 @@
 主 | stack 丶王 | master | SHU, nushi
 理 | beside 王里 | logic | RI | | This 王 began as 玉, jewel, and no king is meant.
 現 | beside 王見 | appear | GEN, arawareru
+糸 | stack 幺小 | thread | SHI, ito
 絵 | beside 糸会 | drawing | KAI, e
 線 | beside 糸泉 | line | SEN
 続 | beside 糸売 | continue | ZOKU, tsuzuku

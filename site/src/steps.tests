@@ -23,7 +23,7 @@ test "a holder counts its repeats, and a variant is kept apart" {
   found = holders(starter_set().atlas, '火')
   expect held(found, :main_part) == "秋1 炎2 畑1 灯1 灰1"
   expect held(found, :deeper) == "談2 淡2"
-  expect held(found, :as_variant) == "照1 点1 焦1 黒1 墨1 魚1 鯨1"
+  expect held(found, :as_variant) == "照1 鳴1 点1 焦1 黒1 墨1 魚1 鯨1 鳥1 馬1 騎1 騒1"
 }
 
 test "a character that holds its own linked form isn't a step out from itself" {

@@ -132,6 +132,9 @@
 龰 5222 5280, 5248 8448, 2836 ~2470 0688, 2554 ~3884 6484 9584
 丆 0640 9440, 5040 4458
 ⺍ 1840 2860, 4636 5457, 8437 7061
+幺 5206 2036 4856, 7824 2686, 1088 8482, 7264 9094
+䒑 2834 3858, 7234 6258, 0662 9462
+㇉ 2422 1848 8648 ~8672 7884 6082
 ナ 0626 9426, 4205 ~3656 0578
 ク 3832 ~2854 1064, 3343 7243 5667
 ヨ 1626 8426 8478, 2051 8451, 1476 8476
