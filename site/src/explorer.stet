@@ -7,7 +7,7 @@ import ./desk
 import ./entry_form { begin_adding, begin_changing }
 import ./library
 import ./places { Slot, place_of }
-import ./steps { Depth, Holder, Swaps }
+import ./steps { Depth, Holder, Neighbors }
 import ./tiles { Cautioned, Glyph, LookalikeTile, Lookalikes, Mark, PieceTile, PlaceIcon }
 
 var trail = List<Char>()
@@ -185,7 +185,7 @@ view StepSideways(entry: Entry) {
   <section class="panel step-sideways">
     <hgroup>
       <h2><Icon name={icons.move_horizontal}/>"Step sideways"</h2>
-      <p>"The same layout, with just one part changed."</p>
+      <p>"Characters that differ in just one place, or have the same parts placed differently."</p>
     </hgroup>
     if entry.shape.parts.is_empty() {
       <p class="leaf">"It's all one piece, so there's no part to change."</p>
@@ -195,7 +195,7 @@ view StepSideways(entry: Entry) {
       <Lookalikes>
         view lists(cautioned) {
           for group in @groups {
-            <SwapGroup group={group} cautioned={cautioned}/>
+            <NeighborGroup group={group} cautioned={cautioned}/>
           }
         }
       </Lookalikes>
@@ -203,8 +203,11 @@ view StepSideways(entry: Entry) {
   </section>
 }
 
-view SwapGroup(group: Swaps, cautioned: Cautioned) {
-  <h3><PlaceIcon place={place_of([group.slot])}/>"A different {group.slot.label}"</h3>
+view NeighborGroup(group: Neighbors, cautioned: Cautioned) {
+  <h3>
+    if group.difference is :within(slot) { <PlaceIcon place={place_of([slot])}/> }
+    {group.difference.heading()}
+  </h3>
   <ul class="tiles">
     for glyph in group.glyphs {
       <li><LookalikeTile glyph={glyph} cautioned={cautioned}/></li>

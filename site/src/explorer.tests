@@ -35,6 +35,17 @@ test "repeats are counted, and variants are listed apart" {
   expect tab.is_visible("It's all one piece, so there's no part to change.")
 }
 
+test "the same parts come first among the steps sideways, and have the caution even when alone" {
+  tab = open_tab("/?at=本")
+  expect tab.texts(css(".step-sideways h3"))
+    == ["The same parts, placed differently", "A different second layer"]
+  expect glyphs_in(tab, ".step-sideways") == "未末禾東束"
+  expect tab.texts(css(".step-sideways hgroup p"))
+    == ["Characters that differ in just one place, or have the same parts placed differently."]
+  tab.store(:local, "characters", "木\n一\n本 | overlay 木一\n未 | stack 一木")
+  expect glyphs_in(tab, ".step-sideways") == "未" and tab.count(css(".step-sideways .caution")) == 1
+}
+
 test "each list of lookalikes says that a shape isn't a meaning" {
   tab = open_tab("/?at=寺")
   caution = "Sharing a shape doesn't show that characters share a meaning."

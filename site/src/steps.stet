@@ -1,5 +1,5 @@
 // The steps that lead away from a character: out to those that hold it, and sideways to those that
-// differ by one part.
+// differ in one place, or only in how their parts are placed.
 import ./atlas { Atlas, Piece, Shape, main_parts_are_one_step_down }
 import ./places { Slot, is_within }
 
@@ -13,8 +13,18 @@ pub table Depth | heading: Str {
 // `count` includes the linked variant forms, but no ink is counted twice.
 pub data Holder { key glyph: Char, count: Int, depth: Depth }
 
-// The characters that are the same but for what's in one slot.
-pub data Swaps { key slot: Slot, glyphs: List<Char> }
+// What a step sideways changes: where the parts are, or what's in one slot.
+pub type Difference = placing | within(Slot)
+
+// The characters that are one step sideways, under one heading.
+pub data Neighbors { key difference: Difference, glyphs: List<Char> }
+
+pub fn Difference.heading(self) -> Text {
+  match self {
+    :placing => "The same parts, placed differently"
+    :within(slot) => "A different {slot.label}"
+  }
+}
 
 pub fn holders(atlas: Atlas, part: Char) -> List<Holder> {
   claim every glyph: Char {
@@ -40,28 +50,29 @@ pub fn holders(atlas: Atlas, part: Char) -> List<Holder> {
   atlas.shapes.keys().filter_map(glyph => as_holder(atlas, glyph, part))
 }
 
-pub fn sideways(atlas: Atlas, glyph: Char) -> List<Swaps> {
-  claim every slot: Slot {
+pub fn sideways(atlas: Atlas, glyph: Char) -> List<Neighbors> {
+  claim every difference: Difference {
     every other: Char {
-      result.any(group => group.slot == slot and group.glyphs.has(other))
-        == is_one_swap_away(atlas, glyph, other, slot)
+      result.any(group => group.difference == difference and group.glyphs.has(other))
+        == is_one_step_away(atlas, glyph, other, difference)
     }
   }
 
   // No heading is repeated or left empty, nothing is listed twice, and no step leads to itself.
-  claim result.all_distinct(group => group.slot)
+  claim result.all_distinct(group => group.difference)
   claim every group in result {
     group.glyphs.size > 0 and group.glyphs.all_distinct(it => it) and not group.glyphs.has(glyph)
   }
 
-  shape = atlas.shapes.get(glyph) else return []
-  prove every slot in shape.layout.slots {
-    every other: Char {
-      swapping(atlas, shape, slot).has(other) == is_one_swap_away(atlas, glyph, other, slot)
-    }
-  }
+  // The same parts go first.
+  claim every at in 1..result.size { result[at].difference != :placing }
 
-  groups = shape.layout.slots.map(slot => Swaps { slot, glyphs: swapping(atlas, shape, slot) })
+  shape = atlas.shapes.get(glyph) else return []
+  differences = [Difference.placing] + shape.layout.slots.map(slot => Difference.within(slot))
+  groups = differences.map(difference => {
+    Neighbors { difference, glyphs: differing(atlas, glyph, difference) }
+  })
+
   groups.filter(group => not group.glyphs.is_empty())
 }
 
@@ -82,10 +93,17 @@ pub spec fn depth_of(atlas: Atlas, holder: Char, part: Char) -> Depth {
   if is_inside { :deeper } else { :as_variant }
 }
 
-// They have the same layout, and the same parts in every slot but this one.
-pub spec fn is_one_swap_away(atlas: Atlas, from: Char, to: Char, changed: Slot) -> Bool {
+pub spec fn is_one_step_away(atlas: Atlas, from: Char, to: Char, difference: Difference) -> Bool {
   a = atlas.shapes.get(from) else return false
   b = atlas.shapes.get(to) else return false
+  match difference {
+    :placing => from != to and a.parts.size > 0 and is_permutation(a.parts, b.parts)
+    :within(slot) => is_one_swap_away(a, b, slot)
+  }
+}
+
+// They have the same layout, and the same parts in every slot but this one.
+spec fn is_one_swap_away(a: Shape, b: Shape, changed: Slot) -> Bool {
   a.layout == b.layout
     and a.layout.slots.has(changed)
     and (every at, slot in a.layout.slots { (a.parts[at] != b.parts[at]) == (slot == changed) })
@@ -122,19 +140,23 @@ fn as_holder(atlas: Atlas, glyph: Char, part: Char) -> Holder? {
   Holder { glyph, count, depth }
 }
 
-fn swapping(atlas: Atlas, shape: Shape, changed: Slot) -> List<Char> {
-  claim every glyph, other in atlas.shapes {
-    result.has(glyph)
-      == (other.layout == shape.layout
-        and (every slot in shape.layout.slots {
-          (other.part_in(slot) != shape.part_in(slot)) == (slot == changed)
-        }))
+fn differing(atlas: Atlas, glyph: Char, difference: Difference) -> List<Char> {
+  shape = atlas.shapes[glyph]
+  atlas.shapes.keys()
+    .filter(other => other != glyph and differs_by(shape, atlas.shapes[other], difference))
+}
+
+fn differs_by(a: Shape, b: Shape, difference: Difference) -> Bool {
+  match difference {
+    :placing => has_the_same_parts(a, b)
+    :within(slot) => differs_only_in(a, b, slot)
   }
+}
 
-  claim every glyph in result { atlas.shapes.has(glyph) }
-  claim result.all_distinct(it => it)
-
-  atlas.shapes.keys().filter(glyph => differs_only_in(shape, atlas.shapes[glyph], changed))
+fn has_the_same_parts(a: Shape, b: Shape) -> Bool {
+  not a.parts.is_empty()
+    and a.parts.size == b.parts.size
+    and a.parts.all(part => a.parts.count(it => it == part) == b.parts.count(it => it == part))
 }
 
 fn differs_only_in(a: Shape, b: Shape, changed: Slot) -> Bool {

@@ -6,11 +6,13 @@ fn held(holders: [Holder], depth: Depth) -> Text {
   holders.filter(it => it.depth == depth).map(it => "{it.glyph}{it.count}").join(" ")
 }
 
-fn swaps(glyph: Char) -> List<Text> {
-  sideways(starter_set().atlas, glyph).map(group => {
-    "{group.slot.label}: {group.glyphs.map(it => "{it}").join("")}"
+fn listed(atlas: Atlas, glyph: Char) -> List<Text> {
+  sideways(atlas, glyph).map(group => {
+    "{group.difference.heading()}: {group.glyphs.map(it => "{it}").join("")}"
   })
 }
+
+fn steps_from(glyph: Char) -> List<Text> { listed(starter_set().atlas, glyph) }
 
 test "stepping out finds holders at any depth, and never the character itself" {
   found = holders(starter_set().atlas, '林')
@@ -66,13 +68,42 @@ fn is_found(atlas: Atlas, whole: Char, part: Char, times: Int) -> Bool {
 }
 
 test "stepping sideways changes one part, and keeps the layout" {
-  expect swaps('時') == ["left: 詩侍持待特", "right: 明晴暗昭映昨"]
-  expect swaps('学') == ["bottom: 栄覚蛍"]
-  expect swaps('木').is_empty()
+  expect steps_from('時') == ["A different left: 詩侍持待特", "A different right: 明晴暗昭映昨"]
+  expect steps_from('学') == ["A different bottom: 栄覚蛍"]
+  expect steps_from('木').is_empty()
 }
 
-test "characters with the very same parts don't differ by one" {
-  expect swaps('本') == ["second layer: 禾東束"]
+test "characters with the very same parts go first, and don't differ by one" {
+  expect steps_from('本')
+    == ["The same parts, placed differently: 未末", "A different second layer: 禾東束"]
+  expect steps_from('犬')[0] == "The same parts, placed differently: 太"
+  expect steps_from('玉')[0] == "The same parts, placed differently: 主"
+  expect not steps_from('林').any(line => line.starts_with("The same parts"))
+}
+
+test "the same parts have to be an entry's own, as many of each, and not linked forms" {
+  atlas = read_set("""
+    木
+    口
+    *朩 |||| 木
+    杏 | stack 木口
+    困 | box 口木
+    林 | beside 木木
+    一 | two_below 木木口
+    二 | beside3 口木木
+    三 | stack3 木口口
+    四 | roof 林口
+    五 | arch 朩口
+    """).atlas
+  same = Map.of(atlas.shapes.keys(), glyph => {
+    (
+      glyph,
+      sideways(atlas, glyph).first_where(group => group.difference == :placing)?.glyphs else [],
+    )
+  })
+
+  expect same['杏'] == ['困'] and same['一'] == ['二']
+  expect "木口朩林三四五".chars.list().all(glyph => same[glyph].is_empty())
 }
 
 test "the trail is short, and going back cuts it" {
