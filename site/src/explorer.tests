@@ -1,4 +1,4 @@
-import test_tabs { css, open_tab }
+import test_tabs { BrowserTab, css, open_tab }
 import ./reader { FullFonts, glyphs_in }
 import ./spare_font/install { Fonts }
 
@@ -12,7 +12,7 @@ test "the first screen shows 林, and a step in each direction" {
   expect tab.attribute(css(".branches li:first-child .slot path"), "d") == "M1 1h7v14H1z"
   expect glyphs_in(tab, ".main_part") == "厤森禁麻" and glyphs_in(tab, ".deeper") == "魔磨摩歴暦"
   expect tab.texts(css(".step-sideways h3")) == ["A different left", "A different right"]
-  expect glyphs_in(tab, ".step-sideways") == "休村校材柱板松梅根格机枚枯相"
+  expect glyphs_in(tab, ".step-sideways") == "休村校材柱板松梅桜根格机枚枯相"
 }
 
 test "a reader steps out, in and sideways, and can find her way back" {
@@ -44,6 +44,29 @@ test "the same parts come first among the steps sideways, and have the caution e
     == ["Characters that differ in just one place, or have the same parts placed differently."]
   tab.store(:local, "characters", "木\n一\n本 | overlay 木一\n未 | stack 一木")
   expect glyphs_in(tab, ".step-sideways") == "未" and tab.count(css(".step-sideways .caution")) == 1
+}
+
+fn add_entry(tab: BrowserTab, glyph: Str, layout: Str, parts: [(Str, Str)]) {
+  tab.visit("/?at={glyph}")
+  tab.click("Add it to the set")
+  tab.type("Layout", layout)
+  for (slot, part) in parts { tab.type("The {slot} part", part) }
+  tab.click("Save")
+}
+
+test "added entries that share both ends list each other once, under a different middle" {
+  tab = open_tab("/")
+  add_entry(tab, "宋", "One over another", [("top", "宀"), ("bottom", "木")])
+  add_entry(tab, "寀", "Three down", [("top", "宀"), ("middle", "爫"), ("bottom", "木")])
+  for (from, to) in [("寀", "宋"), ("宋", "寀")] {
+    tab.visit("/?at={from}")
+    expect tab.texts(css(".step-sideways h3"))
+      == ["A different top", "A different middle", "A different bottom"]
+    expect glyphs_in(tab, ".step-sideways ul:nth-of-type(2)") == to
+    expect tab.count(css(".step-sideways .kanji", text: to)) == 1
+    expect glyphs_in(tab, ".step-sideways ul:nth-of-type(3)").contains("字")
+    expect tab.count(css(".step-sideways .caution")) == 1
+  }
 }
 
 test "each list of lookalikes says that a shape isn't a meaning" {

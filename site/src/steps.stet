@@ -1,7 +1,7 @@
 // The steps that lead away from a character: out to those that hold it, and sideways to those that
 // differ in one place, or only in how their parts are placed.
 import ./atlas { Atlas, Piece, Shape, main_parts_are_one_step_down }
-import ./places { Slot, is_within }
+import ./places { Layout, Slot, is_within }
 
 // How a shape shows up in a character that holds it.
 pub table Depth | heading: Str {
@@ -59,7 +59,7 @@ pub fn sideways(atlas: Atlas, glyph: Char) -> List<Neighbors> {
   }
 
   // No heading is repeated or left empty, nothing is listed twice, and no step leads to itself.
-  claim result.all_distinct(group => group.difference)
+  claim result.all_distinct(group => group.difference.heading())
   claim every group in result {
     group.glyphs.size > 0 and group.glyphs.all_distinct(it => it) and not group.glyphs.has(glyph)
   }
@@ -68,12 +68,28 @@ pub fn sideways(atlas: Atlas, glyph: Char) -> List<Neighbors> {
   claim every at in 1..result.size { result[at].difference != :placing }
 
   shape = atlas.shapes.get(glyph) else return []
-  differences = [Difference.placing] + shape.layout.slots.map(slot => Difference.within(slot))
+  differences =
+    [Difference.placing] + slots_to_change(shape.layout).map(slot => Difference.within(slot))
   groups = differences.map(difference => {
     Neighbors { difference, glyphs: differing(atlas, glyph, difference) }
   })
 
   groups.filter(group => not group.glyphs.is_empty())
+}
+
+// If one entry lists another, that one lists it too, under the same heading and no other.
+pub proof fn a_step_sideways_leads_back(atlas: Atlas, from: Char, to: Char) {
+  claim every group in sideways(atlas, from) {
+    not group.glyphs.has(to)
+      or sideways(atlas, to)
+        .any(back => back.difference == group.difference and back.glyphs.has(from))
+  }
+
+  claim every first in sideways(atlas, from) {
+    every second in sideways(atlas, from) {
+      first.difference == second.difference or not (first.glyphs.has(to) and second.glyphs.has(to))
+    }
+  }
 }
 
 // 老 is drawn from its own linked form, 耂. The two are one, so only the innermost is counted.
@@ -98,7 +114,7 @@ pub spec fn is_one_step_away(atlas: Atlas, from: Char, to: Char, difference: Dif
   b = atlas.shapes.get(to) else return false
   match difference {
     :placing => from != to and a.parts.size > 0 and is_permutation(a.parts, b.parts)
-    :within(slot) => is_one_swap_away(a, b, slot)
+    :within(slot) => is_one_swap_away(a, b, slot) or is_one_side_away(a, b, slot)
   }
 }
 
@@ -107,6 +123,37 @@ spec fn is_one_swap_away(a: Shape, b: Shape, changed: Slot) -> Bool {
   a.layout == b.layout
     and a.layout.slots.has(changed)
     and (every at, slot in a.layout.slots { (a.parts[at] != b.parts[at]) == (slot == changed) })
+}
+
+// One has two parts and the other three. What's changed is opposite the one side that they share,
+// or between the two.
+spec fn is_one_side_away(a: Shape, b: Shape, changed: Slot) -> Bool {
+  shared = [Slot.left, :right, :top, :bottom].map(side => {
+    whole_side(a, side) is not none and whole_side(a, side) == whole_side(b, side)
+  })
+
+  min(a.parts.size, b.parts.size) == 2
+    and max(a.parts.size, b.parts.size) == 3
+    and match (shared[0], shared[1], shared[2], shared[3]) {
+      (true, true, _, _) => changed == :center
+      (_, _, true, true) => changed == :middle
+      (true, _, _, _) => changed == :right
+      (_, true, _, _) => changed == :left
+      (_, _, true, _) => changed == :bottom
+      (_, _, _, true) => changed == :top
+      else => false
+    }
+}
+
+// The part that makes up all of one side. This names the layouts, and doesn't read their slots.
+spec fn whole_side(shape: Shape, side: Slot) -> Char? {
+  match (side, shape.layout) {
+    (:left, :beside | :beside3 | :two_right) => shape.parts.first()
+    (:right, :beside | :beside3 | :two_left) => shape.parts.last()
+    (:top, :stack | :stack3 | :two_below) => shape.parts.first()
+    (:bottom, :stack | :stack3 | :two_above) => shape.parts.last()
+    else => none
+  }
 }
 
 fn is_held(atlas: Atlas, piece: Piece, part: Char) -> Bool {
@@ -140,6 +187,20 @@ fn as_holder(atlas: Atlas, glyph: Char, part: Char) -> Holder? {
   Holder { glyph, count, depth }
 }
 
+// A layout's own slots, and the one that a step between two parts and three adds, in the page's
+// order.
+fn slots_to_change(layout: Layout) -> List<Slot> {
+  match layout {
+    :beside => [:left, :center, :right]
+    :stack => [:top, :middle, :bottom]
+    :two_below => [:top, :bottom_left, :bottom_right, :bottom]
+    :two_above => [:top, :top_left, :top_right, :bottom]
+    :two_left => [:left, :top_left, :bottom_left, :right]
+    :two_right => [:left, :top_right, :bottom_right, :right]
+    else => layout.slots
+  }
+}
+
 fn differing(atlas: Atlas, glyph: Char, difference: Difference) -> List<Char> {
   shape = atlas.shapes[glyph]
   atlas.shapes.keys()
@@ -149,7 +210,7 @@ fn differing(atlas: Atlas, glyph: Char, difference: Difference) -> List<Char> {
 fn differs_by(a: Shape, b: Shape, difference: Difference) -> Bool {
   match difference {
     :placing => has_the_same_parts(a, b)
-    :within(slot) => differs_only_in(a, b, slot)
+    :within(slot) => differs_only_in(a, b, slot) or differs_across_layouts(a, b, slot)
   }
 }
 
@@ -162,6 +223,25 @@ fn has_the_same_parts(a: Shape, b: Shape) -> Bool {
 fn differs_only_in(a: Shape, b: Shape, changed: Slot) -> Bool {
   a.layout == b.layout
     and a.layout.slots.all(slot => (a.part_in(slot) == b.part_in(slot)) != (slot == changed))
+}
+
+// Between two parts and three, all that isn't a shared side counts as one part.
+fn differs_across_layouts(a: Shape, b: Shape, changed: Slot) -> Bool {
+  if (a.parts.size, b.parts.size) is not (2, 3) | (3, 2) { return false }
+  match changed {
+    :left => shares(a, b, :right) and not shares(a, b, :left)
+    :center => shares(a, b, :left) and shares(a, b, :right)
+    :right => shares(a, b, :left) and not shares(a, b, :right)
+    :top => shares(a, b, :bottom) and not shares(a, b, :top)
+    :middle => shares(a, b, :top) and shares(a, b, :bottom)
+    :bottom => shares(a, b, :top) and not shares(a, b, :bottom)
+    else => false
+  }
+}
+
+// Corners, wraps and layers have slots of their own, so one that's named for a side is all of it.
+fn shares(a: Shape, b: Shape, side: Slot) -> Bool {
+  a.part_in(side) is some(part) and b.part_in(side) == part
 }
 
 // The last few characters that were looked at. Going back to one drops those that came after it.

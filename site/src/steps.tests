@@ -67,9 +67,8 @@ fn is_found(atlas: Atlas, whole: Char, part: Char, times: Int) -> Bool {
   search(atlas, List.filled(times, Pin { glyph: part })).any(found => found.glyph == whole)
 }
 
-test "stepping sideways changes one part, and keeps the layout" {
+test "stepping sideways changes one part" {
   expect steps_from('時') == ["A different left: 詩侍持待特", "A different right: 明晴暗昭映昨"]
-  expect steps_from('学') == ["A different bottom: 栄覚蛍"]
   expect steps_from('木').is_empty()
 }
 
@@ -104,6 +103,82 @@ test "the same parts have to be an entry's own, as many of each, and not linked 
 
   expect same['杏'] == ['困'] and same['一'] == ['二']
   expect "木口朩林三四五".chars.list().all(glyph => same[glyph].is_empty())
+}
+
+fn under(glyph: Char, heading: Str) -> Text {
+  steps_from(glyph)
+    .filter_map(line => line.strip_prefix("{heading}: ").map(it => Text(it)))
+    .join("")
+}
+
+test "two parts and three are a step apart if they share a whole left or right" {
+  expect under('保', "A different right").starts_with("休体")
+  expect under('休', "A different right").contains("保")
+  expect steps_from('新') == ["A different left: 折祈斬所", "A different right: 親"]
+}
+
+test "two parts and three are a step apart if they share a whole top or bottom" {
+  expect steps_from('学') == ["A different top: 季字", "A different bottom: 栄覚蛍"]
+  expect under('字', "A different top") == "季学"
+    and under('字', "A different bottom").contains("密")
+}
+
+// The steps from 一 to 二, in a set that has just those and their parts.
+fn steps_between(first: Str, second: Str) -> List<Text> {
+  listed(
+    read_set("木\n口\n日\n*朩 |||| 木\n林 | beside 木木\n一 | {first}\n二 | {second}").atlas,
+    '一',
+  )
+    .filter(line => line.contains("二"))
+    .map(line => Text(line.cut(':').0))
+}
+
+test "a shared side has to be whole, the same side, and the entry's own part" {
+  for (two, three, changed) in [
+    ("beside 木口", "beside3 木日日", "right"),
+    ("beside 木口", "beside3 日日口", "left"),
+    ("beside 木口", "beside3 木日口", "middle"),
+    ("beside 木口", "two_right 木日口", "right"),
+    ("beside 木口", "two_left 木日口", "left"),
+    ("stack 木口", "stack3 木日日", "bottom"),
+    ("stack 木口", "stack3 日日口", "top"),
+    ("stack 木口", "stack3 木日口", "middle"),
+    ("stack 木口", "two_below 木日口", "bottom"),
+    ("stack 木口", "two_above 木日口", "top"),
+  ] {
+    expect steps_between(two, three) == ["A different {changed}"]
+    expect steps_between(three, two) == ["A different {changed}"]
+  }
+
+  for (first, second) in [
+    ("beside 木口", "beside3 口日木"),
+    ("beside 木口", "two_left 木木日"),
+    ("beside 木口", "stack3 木日口"),
+    ("stack 木口", "two_below 日口口"),
+    ("beside 木口", "two_right 朩日日"),
+    ("beside 林口", "beside3 木木日"),
+    ("sled 木口", "beside3 木日口"),
+    ("roof 木口", "stack3 木日口"),
+    ("arch 木口", "two_below 木日口"),
+    ("hook 木口", "two_above 木日口"),
+    ("box 木口", "stack3 木日口"),
+    ("overlay 木口", "beside3 木日口"),
+    ("beside3 木口口", "two_right 木日日"),
+    ("two_right 木口口", "two_right 木日日"),
+  ] {
+    expect steps_between(first, second) == [] and steps_between(second, first) == []
+  }
+}
+
+test "in the starter, every step sideways leads back, and no entry or heading is listed twice" {
+  atlas = starter_set().atlas
+  groups = Map.of(atlas.shapes.keys(), glyph => (glyph, sideways(atlas, glyph)))
+  for glyph, mine in groups {
+    others = mine.flat_map(group => group.glyphs)
+    expect Set.of(others).size == others.size and not others.has(glyph)
+    expect Set.of(mine.map(group => group.difference.heading())).size == mine.size
+    expect others.all(other => groups[other].any(back => back.glyphs.has(glyph)))
+  }
 }
 
 test "the trail is short, and going back cuts it" {
