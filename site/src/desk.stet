@@ -22,8 +22,10 @@ pub fn pin(glyph: Char, place: Place = :anywhere) {
   }
 }
 
-pub fn adjust(index: Int, seen: Pin, place: Place, takes_variants: Bool) {
-  change(it => it.adjust(index, seen, place, takes_variants))
+pub fn move_pin(index: Int, seen: Pin, place: Place) { change(it => it.move_pin(index, seen, place)) }
+
+pub fn allow_variants(index: Int, seen: Pin, takes_variants: Bool) {
+  change(it => it.allow_variants(index, seen, takes_variants))
 }
 
 pub fn unpin(index: Int, seen: Pin) { change(it => it.unpin(index, seen)) }

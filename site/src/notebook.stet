@@ -6,7 +6,7 @@ import ./search { Pin }
 // With more, a search could be slow, and three or four nearly always leave just one candidate.
 pub const max_pins = 6
 
-// `parts` has where each was last pinned, and `kept` has the pins that found each character.
+// `parts` has the position on each one's card, and `kept` has the pins that found each character.
 pub type Notebook {
   pub readonly pins: List<Pin> = [],
   pub readonly parts: Map<Char, Place> = Map(),
@@ -21,7 +21,14 @@ pub type Notebook {
   }
 
   // In the same way, only the methods that are about pins change them.
-  claim every method except [pin, adjust, unpin, clear_pins, forget_places] { @pins == old @pins }
+  claim every method except [pin, move_pin, allow_variants, unpin, clear_pins, forget_places] {
+    @pins == old @pins
+  }
+
+  // Only a position button can turn a card's position into "anywhere".
+  claim every method except [move_pin] {
+    every glyph, place in old @parts { place == :anywhere or @parts.get(glyph) != Place.anywhere }
+  }
 
 pub Notebook is Json
 
@@ -31,20 +38,24 @@ pub fn Notebook.new() -> Notebook { Notebook {} }
 pub fn Notebook.pin(edit self, pin: Pin) -> Bool {
   claim result == (old @pins.size < max_pins)
   claim if result { @pins == old @pins + [pin] } else { identical(self, old self) }
-  claim if result { @parts.get(pin.glyph) == pin.place }
+  claim if result and pin.place != :anywhere { @parts.get(pin.glyph) == pin.place }
+  claim if result and pin.place == :anywhere {
+    @parts.get(pin.glyph) == ((old @parts).get(pin.glyph) else Place.anywhere)
+  }
+
   claim touches_only_the_part(old self, self, pin.glyph)
 
   if @pins.size == max_pins { return false }
   @pins.push(pin)
-  @parts[pin.glyph] = pin.place
+  if pin.place != :anywhere or not @parts.has(pin.glyph) { @parts[pin.glyph] = pin.place }
   true
 }
 
-// Another tab may have moved the pins since they were drawn, so this and `unpin` are told which pin
-// the reader saw, and leave any other alone.
-pub fn Notebook.adjust(edit self, index: Int, seen: Pin, place: Place, takes_variants: Bool) {
+// Another tab may have moved the pins since they were drawn, so this and the next two are told
+// which pin the reader saw, and leave any other alone.
+pub fn Notebook.move_pin(edit self, index: Int, seen: Pin, place: Place) {
   claim if old @pins.get(index) == seen {
-    @pins == (old @pins).with_item_at(index, Pin { glyph: seen.glyph, place, takes_variants })
+    @pins == (old @pins).with_item_at(index, Pin { ..seen, place })
       and @parts.get(seen.glyph) == place
   } else {
     identical(self, old self)
@@ -53,8 +64,24 @@ pub fn Notebook.adjust(edit self, index: Int, seen: Pin, place: Place, takes_var
   claim touches_only_the_part(old self, self, seen.glyph)
 
   if @pins.get(index) != seen { return }
-  @pins[index] = Pin { glyph: seen.glyph, place, takes_variants }
+  @pins[index] = Pin { ..seen, place }
   @parts[seen.glyph] = place
+}
+
+// This says nothing new about where the part is, so a card that's there keeps its position.
+pub fn Notebook.allow_variants(edit self, index: Int, seen: Pin, takes_variants: Bool) {
+  claim if old @pins.get(index) == seen {
+    @pins == (old @pins).with_item_at(index, Pin { ..seen, takes_variants })
+      and @parts.get(seen.glyph) == ((old @parts).get(seen.glyph) else seen.place)
+  } else {
+    identical(self, old self)
+  }
+
+  claim touches_only_the_part(old self, self, seen.glyph)
+
+  if @pins.get(index) != seen { return }
+  @pins[index] = Pin { ..seen, takes_variants }
+  @restore_part(seen.glyph, seen.place)
 }
 
 pub fn Notebook.unpin(edit self, index: Int, seen: Pin) {

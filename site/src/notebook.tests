@@ -6,7 +6,9 @@ test "a click on a pin that another tab has moved changes nothing" {
   expect notebook.pin(tree) and notebook.pin(eye)
   notebook.unpin(0, tree)
   notebook.unpin(0, tree)
-  notebook.adjust(0, tree, :left, false)
-  notebook.adjust(1, eye, :left, false)
+  notebook.move_pin(0, tree, :left)
+  notebook.move_pin(1, eye, :left)
+  notebook.allow_variants(0, tree, false)
+  notebook.allow_variants(1, eye, false)
   expect notebook.pins == [eye]
 }

@@ -65,7 +65,7 @@ view PinRow(index: Int, pin: Pin) {
           aria-label="{@title}: {place.label}"
           aria-pressed={place == pin.place}
           data-tip={place.label}
-          on.click={desk.adjust(index, pin, place, pin.takes_variants)}
+          on.click={desk.move_pin(index, pin, place)}
         >
           <PlaceIcon place={place}/>
         </button>
@@ -76,7 +76,7 @@ view PinRow(index: Int, pin: Pin) {
         <input
           type="checkbox"
           checked={pin.takes_variants}
-          on.change={desk.adjust(index, pin, pin.place, checked)}
+          on.change={desk.allow_variants(index, pin, checked)}
         />
         <span>"Also match its linked form "<span lang="ja">{@variants}</span></span>
       </label>

@@ -1,4 +1,4 @@
-import test_tabs { css, open_tab }
+import test_tabs { BrowserTab, css, open_tab }
 import ./reader { FullFonts, glyphs_in }
 import ./spare_font/install { Fonts }
 
@@ -74,6 +74,67 @@ test "Undo brings a part back with the position that it was pinned in" {
   tab.click("Remove the part 木")
   tab.click("Undo")
   expect tab.texts(css(".parts .answer button")) == ["Pin 木 on the left"]
+}
+
+// What each part's card offers to pin. It leaves the tab on the first screen.
+fn cards(tab: BrowserTab) -> List<Text> {
+  tab.click("Study list")
+  buttons = tab.texts(css(".parts .answer button"))
+  tab.click("Explore")
+  buttons
+}
+
+test "a card keeps its position until another is chosen" {
+  tab = open_tab("/?at=木")
+  tab.click("Pin this shape")
+  expect cards(tab) == ["Pin 木 anywhere"]
+  tab.click("Pin 1: Left")
+  tab.click("Pin 1: one more")
+  expect tab.texts(css(".phrase")) == ["tree on the left", "tree anywhere"]
+  expect cards(tab) == ["Pin 木 on the left"]
+  tab.click("Clear pins")
+  tab.click("Pin this shape")
+  tab.reload()
+  expect cards(tab) == ["Pin 木 on the left"]
+  tab.click("Pin 1: Top")
+  expect cards(tab) == ["Pin 木 at the top"]
+  tab.click("Pin 1: Anywhere")
+  expect cards(tab) == ["Pin 木 anywhere"]
+}
+
+test "no way of pinning without a position wipes the card's, even from another tab" {
+  (first, second) = (open_tab("/"), open_tab("/?at=本"))
+  first.click("Pin 木 on the right")
+  first.click("Clear pins")
+  second.click("Pin 木")
+  second.click("Pin 木 anywhere")
+  expect second.texts(css(".phrase")) == ["tree anywhere", "tree anywhere"]
+  expect cards(first) == ["Pin 木 on the right"]
+}
+
+test "Anywhere sets the card even on a pin that has no position already" {
+  tab = open_tab("/")
+  tab.click("Pin 木 on the left")
+  tab.click("Pin 1: one more")
+  tab.click("Pin 2: Anywhere")
+  expect cards(tab) == ["Pin 木 anywhere"]
+}
+
+test "turning off linked forms, or allowing any position, doesn't move a card" {
+  tab = open_tab("/?at=炎")
+  tab.click("Pin 火 at the top")
+  tab.click("Pin 火 at the bottom")
+  tab.click("Pin 1: one more")
+  for row in [1, 3] {
+    tab.click(css(".pins li:nth-child({row}) input"))
+    expect not tab.is_checked(css(".pins li:nth-child({row}) input"))
+    expect cards(tab) == ["Pin 火 at the bottom"]
+  }
+
+  tab.click("Pin 3: take out")
+  tab.click("Pin 2: Left")
+  tab.click("Allow any position (3)")
+  expect cards(tab) == ["Pin 火 on the left"]
 }
 
 test "a study list that can't be read isn't passed off as an empty one" {
