@@ -22,7 +22,9 @@ pub fn pin(glyph: Char, place: Place = :anywhere) {
   }
 }
 
-pub fn move_pin(index: Int, seen: Pin, place: Place) { change(it => it.move_pin(index, seen, place)) }
+pub fn move_pin(index: Int, seen: Pin, place: Place) {
+  change(it => it.move_pin(index, seen, place))
+}
 
 pub fn allow_variants(index: Int, seen: Pin, takes_variants: Bool) {
   change(it => it.allow_variants(index, seen, takes_variants))

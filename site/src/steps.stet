@@ -70,10 +70,20 @@ pub fn sideways(atlas: Atlas, glyph: Char) -> List<Neighbors> {
   shape = atlas.shapes.get(glyph) else return []
   differences =
     [Difference.placing] + slots_to_change(shape.layout).map(slot => Difference.within(slot))
+  prove differences.all_distinct(difference => difference.heading())
+  prove every difference: Difference {
+    every other: Char {
+      differences.has(difference) or not is_one_step_away(atlas, glyph, other, difference)
+    }
+  } by {
+    cases shape.layout
+  }
+
   groups = differences.map(difference => {
     Neighbors { difference, glyphs: differing(atlas, glyph, difference) }
   })
 
+  prove groups.all_distinct(group => group.difference.heading())
   groups.filter(group => not group.glyphs.is_empty())
 }
 
@@ -88,6 +98,34 @@ pub proof fn a_step_sideways_leads_back(atlas: Atlas, from: Char, to: Char) {
   claim every first in sideways(atlas, from) {
     every second in sideways(atlas, from) {
       first.difference == second.difference or not (first.glyphs.has(to) and second.glyphs.has(to))
+    }
+  }
+
+  prove every first: Difference {
+    every second: Difference {
+      first == second
+        or not (is_one_step_away(atlas, from, to, first)
+          and is_one_step_away(atlas, from, to, second))
+    }
+  } by {
+    if atlas.shapes.get(from) is some(a) and atlas.shapes.get(to) is some(b) {
+      permutation_size(a.parts, b.parts)
+      if first is :within(slot) { a_swap_changes_the_parts(a, b, slot) }
+      if second is :within(slot) { a_swap_changes_the_parts(a, b, slot) }
+    }
+  }
+}
+
+proof fn a_swap_changes_the_parts(a: Shape, b: Shape, changed: Slot) {
+  claim not (is_one_swap_away(a, b, changed) and is_permutation(a.parts, b.parts))
+
+  if is_one_swap_away(a, b, changed) {
+    prove a.parts.size == 2 or a.parts.size == 3
+    if a.parts.size == 2 {
+      prove a.parts == [a.parts[0], a.parts[1]] and b.parts == [b.parts[0], b.parts[1]]
+    } else {
+      prove a.parts == [a.parts[0], a.parts[1], a.parts[2]]
+      prove b.parts == [b.parts[0], b.parts[1], b.parts[2]]
     }
   }
 }
@@ -190,6 +228,9 @@ fn as_holder(atlas: Atlas, glyph: Char, part: Char) -> Holder? {
 // A layout's own slots, and the one that a step between two parts and three adds, in the page's
 // order.
 fn slots_to_change(layout: Layout) -> List<Slot> {
+  claim result.all_distinct(slot => Difference.within(slot).heading())
+  claim every slot in layout.slots { result.has(slot) }
+
   match layout {
     :beside => [:left, :center, :right]
     :stack => [:top, :middle, :bottom]
@@ -202,6 +243,12 @@ fn slots_to_change(layout: Layout) -> List<Slot> {
 }
 
 fn differing(atlas: Atlas, glyph: Char, difference: Difference) -> List<Char> {
+  claim every other: Char {
+    result.has(other) == is_one_step_away(atlas, glyph, other, difference)
+  }
+
+  claim result.all_distinct(it => it)
+
   shape = atlas.shapes[glyph]
   atlas.shapes.keys()
     .filter(other => other != glyph and differs_by(shape, atlas.shapes[other], difference))
@@ -215,18 +262,27 @@ fn differs_by(a: Shape, b: Shape, difference: Difference) -> Bool {
 }
 
 fn has_the_same_parts(a: Shape, b: Shape) -> Bool {
-  not a.parts.is_empty()
-    and a.parts.size == b.parts.size
-    and a.parts.all(part => a.parts.count(it => it == part) == b.parts.count(it => it == part))
+  claim result == (a.parts.size > 0 and is_permutation(a.parts, b.parts))
+
+  proof permutation_size(a.parts, b.parts)
+  if a.parts.is_empty() or a.parts.size != b.parts.size { return false }
+  (a.parts + b.parts).all(
+    part => a.parts.count(it => it == part) == b.parts.count(it => it == part)
+  )
 }
 
 fn differs_only_in(a: Shape, b: Shape, changed: Slot) -> Bool {
+  claim result == is_one_swap_away(a, b, changed)
+
   a.layout == b.layout
+    and a.layout.slots.has(changed)
     and a.layout.slots.all(slot => (a.part_in(slot) == b.part_in(slot)) != (slot == changed))
 }
 
 // Between two parts and three, all that isn't a shared side counts as one part.
 fn differs_across_layouts(a: Shape, b: Shape, changed: Slot) -> Bool {
+  claim result == is_one_side_away(a, b, changed)
+
   if (a.parts.size, b.parts.size) is not (2, 3) | (3, 2) { return false }
   match changed {
     :left => shares(a, b, :right) and not shares(a, b, :left)
