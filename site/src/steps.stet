@@ -107,26 +107,6 @@ pub proof fn a_step_sideways_leads_back(atlas: Atlas, from: Char, to: Char) {
         or not (is_one_step_away(atlas, from, to, first)
           and is_one_step_away(atlas, from, to, second))
     }
-  } by {
-    if atlas.shapes.get(from) is some(a) and atlas.shapes.get(to) is some(b) {
-      permutation_size(a.parts, b.parts)
-      if first is :within(slot) { a_swap_changes_the_parts(a, b, slot) }
-      if second is :within(slot) { a_swap_changes_the_parts(a, b, slot) }
-    }
-  }
-}
-
-proof fn a_swap_changes_the_parts(a: Shape, b: Shape, changed: Slot) {
-  claim not (is_one_swap_away(a, b, changed) and is_permutation(a.parts, b.parts))
-
-  if is_one_swap_away(a, b, changed) {
-    prove a.parts.size == 2 or a.parts.size == 3
-    if a.parts.size == 2 {
-      prove a.parts == [a.parts[0], a.parts[1]] and b.parts == [b.parts[0], b.parts[1]]
-    } else {
-      prove a.parts == [a.parts[0], a.parts[1], a.parts[2]]
-      prove b.parts == [b.parts[0], b.parts[1], b.parts[2]]
-    }
   }
 }
 
