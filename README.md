@@ -107,8 +107,9 @@ Each is about a call that returns. That the code never panics, and always ends, 
 - Stepping out lists exactly the other entries that hold the shape or a linked form of it, once each,
   with how many they hold and under the right heading. 老 and the 耂 inside it count as one. That the
   search finds the character for just that many pins is only tested.
-- Stepping sideways lists exactly the entries that have the same layout and differ in one slot, once
-  each, under that slot.
+- Stepping sideways lists exactly rule 10's three kinds of step, each under its heading, with the same
+  parts first. No heading appears twice, no entry is listed twice, and none lists itself.
+- If one entry lists another sideways, that one lists it too, under the same heading.
 
 Searching and stepping can't depend on meanings, since they're given only an `Atlas`, which has none.
 
@@ -128,6 +129,9 @@ Searching and stepping can't depend on meanings, since they're given only an `At
 **The study list** (notebook.stet)
 
 - A part that's pinned is then on the study list, as is a character that's kept.
+- A new pin with a position sets its card's, and so does moving a pin. A new pin with none, or turning
+  linked forms on or off, leaves a card that's there as it was. Only moving a pin can turn a card's
+  position into "anywhere". That just the position buttons move a pin is only tested.
 - A pin is moved or taken out just when it's still the one that the reader saw, and no other pin is.
 - Of the notebook's operations, only a removal takes anything off the list, and it takes just that one.
 - None of them changes any card but the one that it's about, and only those about pins change the pins.
@@ -151,16 +155,16 @@ The proofs stop at plain values, so none covers what's drawn, or how the set is 
 - Storage, Undo, and two tabs at once.
 - That the starter has every piece and link of the first one, which first_starter.txt records.
 - That the lookup finds each entry by its names, the order of the tiles under Step out and Step
-  sideways, which of two main positions a pin button prefers, the words of each refusal, the practice
-  panel and the spare font.
+  sideways, which of two main positions a pin button prefers, the words of each heading and refusal,
+  the practice panel and the spare font.
 
 The positions and the search are also compared with plain models.
 
 ### Not checked
 
-The starter set has 508 characters and 62 other parts. It was written from memory and hasn't been
-compared with a dictionary, so a reading, a breakdown or a note may be wrong. It gives one or two
-readings for each character, in Latin letters. A search sees only the parts that the set records.
+The starter set has 508 characters and 62 other parts. It was written from memory, so a reading, a
+breakdown or a note may be wrong. It gives one or two readings for each character, in Latin letters. A
+search sees only the parts that the set records.
 Four katakana, ナ, ク, ヨ and ノ, stand in for parts that few fonts have. The tops of 鳥 and 馬 have no
 character of their own, so they're recorded as the nearest shapes, 白 and 王, over the stroke ㇉.
 
