@@ -15,13 +15,15 @@ has only been tried in Chromium.
   its parts, *out* to the characters that hold it, or *sideways* to those that differ in one place or
   have the same parts.
 - **Pin** the pieces that you can make out, up to six, and say where each one is. The candidates
-  narrow as you go, and the page offers the pieces that would narrow them further. The manga panel
-  has words to practice on.
+  narrow as you go, and the page offers the pieces that would narrow them further. In case you've
+  misread one, *near misses* show what changing a single pin would find. The manga panel has words to
+  practice on.
 - **Study.** Each part that you pin joins your study list, along with the characters that you keep.
   Cover the answers to test yourself.
-- **Edit the set.** Add, change or delete entries, link variant forms, and download or open the set
-  as text. Pins, the study list and edits are kept in your browser. Once you've edited the set, you
-  keep your own copy until you press Reset. Escape asks before it closes a form that you've typed in.
+- **Edit the set.** Add, change or delete entries, link variant forms, pair shapes that are easily
+  mistaken, and download or open the set as text. Pins, the study list and edits are kept in your
+  browser. Once you've edited the set, you keep your own copy until you press Reset. Escape asks before
+  it closes a form that you've typed in.
   A deletion can be undone for ten seconds, and an Undo that's refused is offered again.
 
 ## The rules that it keeps
@@ -47,8 +49,9 @@ has only been tried in Chromium.
    does. The pin buttons under Step in go by main positions alone.
 5. **Variants match only where the data links them.** 人 matches 亻, and never 入. A link works both
    ways, links aren't chained, and each pin can turn them off.
-6. **A shared shape is never offered as proof of a shared meaning.** Lists of lookalikes say so, a
-   bare part has a nickname in quotes, and notes point out some of the shapes that mislead.
+6. **A shared shape is never offered as proof of a shared meaning.** Lists of lookalikes say so, near
+   misses and partners among them. A bare part has a nickname in quotes, and notes point out some of
+   the shapes that mislead.
 7. **An edit can't break the set.** One is refused if it names a missing part or variant, links a
    shape to itself, puts a character inside itself, gives one more than 24 pieces counting itself, or
    deletes a shape that another uses. Nor can it undo another tab's: if the entry has changed since the
@@ -73,6 +76,32 @@ has only been tried in Chromium.
     buttons, "Anywhere" included. Turning a pin's linked forms on or off doesn't move the card.
 12. **The starter only gains pieces.** Pins that found a character in the first starter still find it.
     A set that a reader has saved stays as she saved it, so she gets the new pieces only by Reset.
+13. **Easily mistaken shapes come in pairs.** A pair works both ways, isn't chained, and isn't a variant
+    link. A shape may have several *partners*, which its page lists in the order of the set's entries.
+    - Either shape's form adds or removes a pair. Pairing a shape with itself or a missing one is refused.
+    - Deleting a shape removes its pairs, and Undo restores them. If a partner has been deleted too, the
+      Undo is refused and offered again, as it is for a missing part.
+    - No edit undoes another tab's change to a pair. A form that catches up (rule 7) keeps just the pairs
+      that you added or removed in it, and takes the rest from the set, even if the entry was deleted.
+    - In the set's text, a seventh field lists a shape's partners, run together. Naming a pair on either
+      line, or both, makes one pair. Older files and saved sets open with no pairs.
+14. **A near miss changes one pin.** The kinds come in this order, each in the pins' order and then the
+    partners'. The last two are offered only when there are no candidates.
+    - *Try 衤 for 礻* swaps the shape for one of its own partners, and keeps the pin's position and its
+      setting for linked forms. The study list counts that as a new pin, and the old shape's card stays.
+    - *Allow 古 anywhere* drops the pin's position, and leaves the study list alone. "Allow any position"
+      is offered only if it would help and none of these does.
+    - *Take out 寸* removes the pin, if it isn't the only one, and leaves the study list alone.
+
+    Identical pins get one lot of suggestions, which change the first. Labels that would be alike add
+    their pin's number, as in "Take out 木 (pin 2)".
+15. **A suggestion keeps its word.** It says how many characters it would find that aren't candidates now,
+    and shows the first five. One that finds none is left out. Pressing it changes that pin in place and
+    no other, or does nothing if another tab has changed that pin.
+16. **A near miss never passes for a match.** Pairs change no candidate, count, next piece or step, and a
+    near miss that you keep isn't noted as found by your pins.
+17. **It works on a phone,** 390 px wide. The floating count says when there are near misses, each position
+    button has a visible word, and every starter diagram fits the width.
 
 ### Proved, for any set and any pins
 
