@@ -1,5 +1,7 @@
-// The editable set: an Atlas of shapes, and beside it what each character means.
+// The editable set: an Atlas of shapes, and beside it what each character means, and which shapes
+// are easily mistaken for each other.
 import ./atlas { Atlas, Flaw, Shape, is_sound, sound_if_it_adds_no_parts, take_apart }
+import ./pairs { Pairs }
 
 // A set is saved with one entry to a line and bars between the fields, so no field may hold either.
 pub type Words = Text where not it.has('|') and not it.has('\n')
@@ -7,18 +9,46 @@ pub type Words = Text where not it.has('|') and not it.has('\n')
 // For a shape that's only ever a part, `meaning` is just a nickname to know it by.
 pub data Gloss { meaning: Words = "", readings: Words = "", note: Words = "" }
 
-pub data Entry { key glyph: Char, shape: Shape = Shape {}, gloss: Gloss = Gloss {} }
+// `partners` are the shapes that it's easily mistaken for. A pair is part of both of its entries,
+// so a change to it puts either one's form out of date.
+pub data Entry {
+  key glyph: Char,
+  shape: Shape = Shape {},
+  gloss: Gloss = Gloss {},
+  partners: Set<Char> = Set(),
+}
 
 pub type Refusal =
   | listed_twice(glyph: Char)
   | still_used(glyph: Char, by: Char)
   | out_of_date(glyph: Char)
+  | paired_with_itself(glyph: Char)
+  | unknown_partner(glyph: Char, other: Char)
 
-pub type Characters { pub readonly atlas: Atlas, glosses: Map<Char, Gloss> }
+pub type Characters {
+  pub readonly atlas: Atlas,
+  pub readonly pairs: Pairs,
+  glosses: Map<Char, Gloss>,
+}
   claim every glyph: Char { @glosses.has(glyph) == @atlas.shapes.has(glyph) }
+  claim every a: Char {
+    every b: Char {
+      if @pairs.has(a, b) { a != b and @atlas.shapes.has(a) and @atlas.shapes.has(b) }
+    }
+  }
 
+// A pair may be named by either of its entries, or by both.
 pub fn Characters.of(entries: [Entry]) -> Characters fails Flaw | Refusal {
-  claim if succeeds { result.entries() == entries }
+  claim if succeeds {
+    result.atlas.shapes.keys() == entries.map(entry => entry.glyph)
+      and (every entry in entries { are_same_but_for_pairs(result.entry(entry.glyph), entry) })
+  }
+
+  claim if succeeds {
+    every a: Char {
+      every b: Char { result.pairs.has(a, b) == names_pair(entries, a, b) }
+    }
+  }
 
   var shapes = Map<Char, Shape>(), glosses = Map<Char, Gloss>()
   for at, entry in entries {
@@ -33,7 +63,41 @@ pub fn Characters.of(entries: [Entry]) -> Characters fails Flaw | Refusal {
     glosses[entry.glyph] = entry.gloss
   }
 
-  Characters { atlas: Atlas.of(shapes), glosses }
+  atlas = Atlas.of(shapes)
+  Characters { pairs: pairs_in(entries, atlas.shapes), atlas, glosses }
+}
+
+spec fn are_same_but_for_pairs(a: Entry?, b: Entry?) -> Bool {
+  a?.shape == b?.shape and a?.gloss == b?.gloss
+}
+
+spec fn names_pair(entries: [Entry], a: Char, b: Char) -> Bool {
+  any entry in entries {
+    (entry.glyph == a and entry.partners.has(b)) or (entry.glyph == b and entry.partners.has(a))
+  }
+}
+
+fn pairs_in(entries: [Entry], shapes: Map<Char, Shape>) -> Pairs fails Refusal {
+  var pairs = Pairs()
+  for entry in entries {
+    check_partners(shapes, entry)
+    pairs.add(entry.glyph, entry.partners)
+  }
+
+  pairs
+}
+
+spec fn has_sound_partners(shapes: Map<Char, Shape>, entry: Entry) -> Bool {
+  every other in entry.partners { other != entry.glyph and shapes.has(other) }
+}
+
+fn check_partners(shapes: Map<Char, Shape>, entry: Entry) fails Refusal {
+  claim succeeds == has_sound_partners(shapes, entry)
+
+  for other in entry.partners {
+    if other == entry.glyph { fail Refusal.paired_with_itself(other) }
+    if not shapes.has(other) { fail Refusal.unknown_partner(entry.glyph, other) }
+  }
 }
 
 pub fn Characters.has(self, glyph: Char) -> Bool { @atlas.shapes.has(glyph) }
@@ -41,8 +105,23 @@ pub fn Characters.has(self, glyph: Char) -> Bool { @atlas.shapes.has(glyph) }
 pub fn Characters.entry(self, glyph: Char) -> Entry? {
   claim (result is not none) == @atlas.shapes.has(glyph)
   claim if result is some(entry) { entry.glyph == glyph and entry.shape == @atlas.shapes[glyph] }
+  claim if result is some(entry) {
+    every other: Char { entry.partners.has(other) == @pairs.has(glyph, other) }
+  }
 
-  Entry { glyph, shape: try @atlas.shapes.get(glyph), gloss: try @glosses.get(glyph) }
+  Entry {
+    glyph,
+    shape: try @atlas.shapes.get(glyph),
+    gloss: try @glosses.get(glyph),
+    partners: @pairs.partners_of(glyph),
+  }
+}
+
+// In the order of the set's entries, whichever way round the pairs were made.
+pub fn Characters.partners_in_order(self, glyph: Char) -> List<Char> {
+  claim every other: Char { result.has(other) == @pairs.has(glyph, other) }
+
+  @atlas.shapes.keys().filter(other => @pairs.has(glyph, other))
 }
 
 pub fn Characters.entries(self) -> List<Entry> {
@@ -56,24 +135,52 @@ pub fn Characters.entries(self) -> List<Entry> {
 // she's adding it. If it's refused, nothing changes.
 pub fn Characters.save(edit self, entry: Entry, seen: Entry?) fails Flaw | Refusal {
   spec is_as_seen = old @entry(entry.glyph) == seen
-  claim succeeds == (is_as_seen and is_sound(with_shape(old @atlas.shapes, entry)))
+  claim succeeds
+    == (is_as_seen
+      and is_sound(with_shape(old @atlas.shapes, entry))
+      and has_sound_partners(old @atlas.shapes, entry))
 
   // Nothing that she hasn't seen is lost, though another tab may have saved since.
   claim every glyph: Char {
-    @entry(glyph) == old @entry(glyph) or old @entry(glyph) == seen
+    are_same_but_for_pairs(@entry(glyph), old @entry(glyph)) or old @entry(glyph) == seen
   }
 
-  // Rewording an entry is never refused, and nor is a plain shape, with no parts or link.
-  claim if is_as_seen and seen?.shape == entry.shape { succeeds }
-  claim if is_as_seen and entry.shape.parts.is_empty() and entry.shape.variant_of is none {
+  // A pair comes or goes only if it's this entry's, and she added it to what she saw or took it
+  // off.
+  claim every a: Char {
+    every b: Char {
+      a == entry.glyph or b == entry.glyph or @pairs.has(a, b) == old @pairs.has(a, b)
+    }
+  }
+
+  claim every other: Char {
+    @pairs.has(other, entry.glyph) == old @pairs.has(other, entry.glyph)
+      or entry.partners.has(other) != (seen is some(before) and before.partners.has(other))
+  }
+
+  // Changing only pairs or words leaves all that a search or a step goes by.
+  claim if seen?.shape == entry.shape { identical(@atlas.shapes, old @atlas.shapes) }
+
+  // Rewording an entry is never refused, and nor is a plain shape, with no parts, link or pair.
+  claim if is_as_seen and seen?.shape == entry.shape and seen?.partners == entry.partners {
+    succeeds
+  }
+
+  claim if is_as_seen
+      and entry.shape.parts.is_empty()
+      and entry.shape.variant_of is none
+      and entry.partners.is_empty() {
     succeeds
   }
 
   claim if fails { identical(self, old self) } else { @entry(entry.glyph) == entry }
-  claim every other: Char { other == entry.glyph or @entry(other) == old @entry(other) }
+  claim every other: Char {
+    other == entry.glyph or are_same_but_for_pairs(@entry(other), old @entry(other))
+  }
 
   if seen is none and @has(entry.glyph) { fail Refusal.listed_twice(entry.glyph) }
   if @entry(entry.glyph) != seen { fail Refusal.out_of_date(entry.glyph) }
+  check_partners(@atlas.shapes, entry)
   shapes = with_shape(@atlas.shapes, entry)
   proof sound_if_it_adds_no_parts(@atlas, shapes)
 
@@ -81,6 +188,8 @@ pub fn Characters.save(edit self, entry: Entry, seen: Entry?) fails Flaw | Refus
   _ = take_apart(shapes, entry.glyph)
   @atlas = Atlas.of(shapes)
   @glosses[entry.glyph] = entry.gloss
+  @pairs.remove_all_of(entry.glyph)
+  @pairs.add(entry.glyph, entry.partners)
 }
 
 fn with_shape(take shapes: Map<Char, Shape>, entry: Entry) -> Map<Char, Shape> {
@@ -100,7 +209,15 @@ pub fn Characters.remove(edit self, seen: Entry) fails Flaw | Refusal {
 
   claim succeeds == (old @entry(seen.glyph) == seen and not is_used)
   claim if fails { identical(self, old self) } else { not @has(seen.glyph) }
-  claim every other: Char { other == seen.glyph or @entry(other) == old @entry(other) }
+  claim every other: Char {
+    other == seen.glyph or are_same_but_for_pairs(@entry(other), old @entry(other))
+  }
+
+  claim every a: Char {
+    every b: Char {
+      a == seen.glyph or b == seen.glyph or @pairs.has(a, b) == old @pairs.has(a, b)
+    }
+  }
 
   glyph = seen.glyph
   if @entry(glyph) != seen { fail Refusal.out_of_date(glyph) }
@@ -113,6 +230,7 @@ pub fn Characters.remove(edit self, seen: Entry) fails Flaw | Refusal {
   proof sound_if_it_adds_no_parts(@atlas, shapes)
   @atlas = Atlas.of(shapes)
   @glosses.retain((other, _) => other != glyph)
+  @pairs.remove_all_of(glyph)
 }
 
 // A nickname is put in quotes, so that it isn't taken for a meaning.

@@ -101,3 +101,65 @@ test "any run of edits agrees with a plain list, and outlasts being saved" (chan
     expect read_set(text).entries() == model
   }
 }
+
+// Each of two tabs has a form, which holds an entry as it was when it was last opened.
+type FormStep = open(Pick) | toggle_pair(Pick) | delete | undo
+
+test "two tabs' edits to pairs agree with a plain list of pairs" (steps: List<(Bool, FormStep)>) {
+  var text = write_set(Characters.of(glyphs.map(glyph => Entry { glyph })))
+  var present = copy glyphs, pairs = List<(Char, Char)>(), deleted = List<Entry>()
+  var forms = [Entry { glyph: glyphs[0] }, Entry { glyph: glyphs[1] }]
+  for (is_second, step) in steps {
+    var set = read_set(text)
+    seen = copy forms[Int(is_second)]
+    is_fresh = present.has(seen.glyph)
+      and glyphs.all(other => seen.partners.has(other) == pairs.has((seen.glyph, other)))
+    match step {
+      :open(pick) => forms[Int(is_second)] = set.entry(glyphs[pick]) else continue
+      :toggle_pair(pick) => {
+        other = glyphs[pick]
+        var entry = copy seen
+        if not entry.partners.swap_remove(other) { entry.partners.add(other) }
+        is_allowed = is_fresh and other != seen.glyph and present.has(other)
+        expect is_done(() => set.save(entry, seen)) == is_allowed
+        if is_allowed {
+          both_ways = [(seen.glyph, other), (other, seen.glyph)]
+          pairs.retain(pair => not both_ways.has(pair))
+          if entry.partners.has(other) { pairs.extend(both_ways) }
+          forms[Int(is_second)] = entry
+        }
+      }
+      :delete => {
+        expect is_done(() => set.remove(seen)) == is_fresh
+        if is_fresh {
+          present.retain(glyph => glyph != seen.glyph)
+          pairs.retain(((a, b)) => a != seen.glyph and b != seen.glyph)
+          deleted.push(seen)
+        }
+      }
+      :undo => {
+        if deleted.is_empty() { continue }
+        entry = deleted.remove(0)
+        is_allowed = entry.partners.all(other => present.has(other))
+        expect is_done(() => set.save(entry, none)) == is_allowed
+        if is_allowed {
+          present.push(entry.glyph)
+          for other in entry.partners { pairs.extend([(entry.glyph, other), (other, entry.glyph)]) }
+        } else {
+          deleted.push(entry)
+        }
+      }
+    }
+
+    text = write_set(set)
+    expect read_set(text).entries() == set.entries()
+    for glyph in glyphs {
+      expect set.partners_in_order(glyph) == present.filter(other => pairs.has((glyph, other)))
+    }
+  }
+}
+
+fn is_done(change: fn() fails Flaw | Refusal) -> Bool {
+  change() catch _ { return false }
+  true
+}

@@ -115,6 +115,9 @@ pub fn explain_refusal(refusal: Refusal) -> Problem {
     :still_used(glyph, by) => "{glyph} can't be deleted while {by} uses it."
     :out_of_date(glyph) =>
       "{glyph} was changed or deleted since you opened it. Look it over, and try again."
+    :paired_with_itself(glyph) => "{glyph} can't be paired with itself."
+    :unknown_partner(glyph, other) =>
+      "{glyph} is paired with {other}, which isn't in the set. Add that first."
   }
 
   Problem { message, is_out_of_date: refusal is :out_of_date(_) }

@@ -5,7 +5,7 @@ import ./characters { Characters, Entry, Gloss, Refusal, Words }
 import ./places { Layout }
 
 const part_mark = "*"
-const field_count = 6
+const field_count = 7
 
 pub data BadLine { number: Int }
 
@@ -20,7 +20,7 @@ pub fn read_set(text: Str) -> Characters fails BadLine | Flaw | Refusal {
 }
 
 pub fn write_set(set: Characters) -> Text {
-  heading = "# character | layout and parts | meaning | readings | variant of | note\n"
+  heading = "# character | layout and parts | meaning | readings | variant of | note | easily mistaken for\n"
   heading + set.entries().map(entry => "{write_entry(entry)}\n").join("")
 }
 
@@ -35,7 +35,7 @@ pub fn read_glyph(text: Str) -> Char? {
 fn read_entry(line: Str) -> Entry? {
   var fields = line.split('|').list().map(field => Text(unicode.trim(field)))
   while fields.size < field_count { fields.push("") }
-  [head, build, meaning, readings, variant, note] = fields else return none
+  [head, build, meaning, readings, variant, note, partners] = fields else return none
 
   (layout, parts) = try read_build(build)
   if parts.size != layout.slots.size { return none }
@@ -48,7 +48,18 @@ fn read_entry(line: Str) -> Entry? {
       readings: try Words.of(readings),
       note: try Words.of(note),
     },
+    partners: try read_partners(partners),
   }
+}
+
+// Reads a field such as "厂疒".
+fn read_partners(field: Str) -> Set<Char>? {
+  var partners = Set<Char>()
+  for partner in field.chars {
+    if not partner.is_space() { partners.add(try read_glyph("{partner}")) }
+  }
+
+  partners
 }
 
 // Reads a field such as "beside 木木".
@@ -70,6 +81,7 @@ fn write_entry(entry: Entry) -> Text {
     gloss.readings,
     shape.variant_of.map(other => "{other}") else "",
     gloss.note,
+    entry.partners.map(partner => "{partner}").join(""),
   ]
   while fields.last() == "" { _ = fields.pop() }
   fields.join(" | ")

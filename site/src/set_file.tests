@@ -28,7 +28,10 @@ test "a file from Windows is read too" {
 }
 
 test "a line that can't be read is named" {
-  for line in ["林 | beside 木", "林 | sideways 木木", "森林", "a", "林 |||| 木木", "林 |||||| x"] {
+  for line in [
+    "林 | beside 木", "林 | sideways 木木", "森林", "a", "林 |||| 木木", "林 |||||| x",
+    "林 |||||| 木,", "林 ||||||| 木",
+  ] {
     expect read_set("木\n{line}") fails BadLine { number: 2 }
   }
 }
@@ -53,4 +56,21 @@ test "what's written reads back the same" (
   }
 
   expect read_set(write_set(set)).entry('𠮟') == Entry { glyph: '𠮟', shape, gloss: trimmed }
+}
+
+test "naming a pair on either line, on both or twice makes one pair" {
+  (soil, warrior) = each(("士", ""), ("", "土"), ("士", "土"), ("士 士", ""))
+  set = read_set("土 |||||| {soil}\n士 |||||| {warrior}")
+  expect set.partners_in_order('土') == ['士'] and set.partners_in_order('士') == ['土']
+  expect write_set(set).lines()[1..] == ["土 |  |  |  |  |  | 士", "士 |  |  |  |  |  | 土"]
+}
+
+test "partners come in the set's order, and are neither chained nor linked" {
+  set = read_set("厂\n广 |||||| 疒厂\n疒")
+  expect set.partners_in_order('广') == ['厂', '疒'] and set.partners_in_order('厂') == ['广']
+  expect set.atlas.variants_of('广') == []
+}
+
+test "a file from before there were pairs has none" {
+  expect read_set(sample).entries().all(entry => entry.partners.is_empty())
 }

@@ -1,0 +1,45 @@
+// Shapes that are easily mistaken for each other. These are kept apart from the Atlas, so no search
+// or step can depend on them.
+
+pub type Pairs { partners: Map<Char, Set<Char>> = Map() }
+  // No pair is one-sided.
+  claim every a: Char { every b: Char { lists(@partners, a, b) == lists(@partners, b, a) } }
+
+spec fn lists(partners: Map<Char, Set<Char>>, a: Char, b: Char) -> Bool {
+  partners.get(a) is some(others) and others.has(b)
+}
+
+pub fn Pairs.new() -> Pairs { Pairs {} }
+
+pub fn Pairs.has(self, a: Char, b: Char) -> Bool {
+  @partners.get(a) is some(others) and others.has(b)
+}
+
+pub fn Pairs.partners_of(self, glyph: Char) -> Set<Char> {
+  claim every other: Char { result.has(other) == @has(glyph, other) }
+
+  @partners.get(glyph) else Set()
+}
+
+pub fn Pairs.add(edit self, glyph: Char, others: Set<Char>) {
+  claim every a: Char {
+    every b: Char {
+      @has(a, b)
+        == (old @has(a, b) or (a == glyph and others.has(b)) or (b == glyph and others.has(a)))
+    }
+  }
+
+  for other in others {
+    @partners.get_or_insert(glyph, Set()).add(other)
+    @partners.get_or_insert(other, Set()).add(glyph)
+  }
+}
+
+pub fn Pairs.remove_all_of(edit self, glyph: Char) {
+  claim every a: Char {
+    every b: Char { @has(a, b) == (old @has(a, b) and a != glyph and b != glyph) }
+  }
+
+  for other in @partners_of(glyph) { @partners[other].retain(it => it != glyph) }
+  _ = @partners.swap_remove(glyph)
+}
