@@ -15,6 +15,7 @@ pub data EntryDraft {
   parts: List<Text> = ["", "", ""],
   variant_of: Text = "",
   is_only_a_part: Bool = false,
+  partners: Set<Text> = Set(),
 }
 
 claim every layout: Layout { layout.slots.size <= 3 }
@@ -32,11 +33,19 @@ pub fn EntryDraft.of(entry: Entry) -> EntryDraft {
     parts: List.filled_by(3, at => entry.shape.parts.get(at).map(part => "{part}") else ""),
     variant_of: entry.shape.variant_of.map(other => "{other}") else "",
     is_only_a_part: entry.shape.is_only_a_part,
+    partners: Set.of(entry.partners.map(partner => "{partner}")),
   }
 }
 
 // The entry has gone from `before` to `now` while she typed. What she left alone follows it.
 pub fn EntryDraft.caught_up(self, before: EntryDraft, now: EntryDraft) -> EntryDraft {
+  // Another tab's change to a pair is never undone, and any other pair is as she has it.
+  claim every partner: Text {
+    is_changed_elsewhere = now.partners.has(partner) != before.partners.has(partner)
+    result.partners.has(partner)
+      == if is_changed_elsewhere { now.partners.has(partner) } else { @partners.has(partner) }
+  }
+
   build = if (@layout, @parts) == (before.layout, before.parts) { now } else { self }
   EntryDraft {
     glyph: @glyph,
@@ -47,7 +56,19 @@ pub fn EntryDraft.caught_up(self, before: EntryDraft, now: EntryDraft) -> EntryD
     parts: build.parts,
     variant_of: newer(@variant_of, before.variant_of, now.variant_of),
     is_only_a_part: newer(@is_only_a_part, before.is_only_a_part, now.is_only_a_part),
+    partners: newer_partners(@partners, before.partners, now.partners),
   }
+}
+
+// The entry was deleted while she typed. Saving brings it back, but not the pairs that went with
+// it.
+pub fn EntryDraft.after_deletion(self, before: EntryDraft) -> EntryDraft {
+  @caught_up(before, EntryDraft { ..before, partners: Set() })
+}
+
+// Each pair is a choice of its own, so one that she changed doesn't undo another tab's.
+fn newer_partners(typed: Set<Text>, before: Set<Text>, now: Set<Text>) -> Set<Text> {
+  now.difference(before.difference(typed)).union(typed.difference(before))
 }
 
 fn newer<T: Equal + Copy>(typed: T, before: T, now: T) -> T {
@@ -67,10 +88,17 @@ pub fn EntryDraft.entry(self) -> Entry fails Problem {
     fail Problem { message: "Choose one character that it's a variant of, or leave that empty." }
   }
 
+  var partners = Set<Char>()
+  for partner in @partners {
+    message = "Choose one character for each shape that it's easily mistaken for."
+    partners.add(read_glyph(partner) else fail Problem { message })
+  }
+
   Entry {
     glyph,
     shape: Shape { layout: @layout, parts, variant_of, is_only_a_part: @is_only_a_part },
     gloss: Gloss { meaning: words(@meaning), readings: words(@readings), note: words(@note) },
+    partners,
   }
 }
 

@@ -8,6 +8,7 @@ import ./library
 import ./lookup { look_up }
 import ./lookup_field { EntryOption }
 import ./places { Layout }
+import ./set_file { read_glyph }
 
 data Editing { start: EntryDraft, original: Entry? }
 
@@ -30,6 +31,7 @@ pub view EntryDialog() {
 
 view EntryForm(start: EntryDraft, original: Entry?) {
   var typed = copy start
+  var partner_lookup = ""
   var seen = copy original
   var problem = ""
   live title: Text = if @seen is none { "Add a character" } else { "Edit {@typed.glyph}" }
@@ -42,6 +44,8 @@ view EntryForm(start: EntryDraft, original: Entry?) {
     @seen = library.set.entry(before.glyph)
     if @seen is some(now) {
       @typed = @typed.caught_up(EntryDraft.of(before), EntryDraft.of(now))
+    } else {
+      @typed = @typed.after_deletion(EntryDraft.of(before))
     }
   }
 
@@ -71,14 +75,16 @@ view EntryForm(start: EntryDraft, original: Entry?) {
   action close_unless_typed_in() {
     skip if running
 
-    if @typed == start or await confirm_discard() { @editing = none }
+    if (@typed == start and @partner_lookup.is_empty()) or await confirm_discard() {
+      @editing = none
+    }
   }
 
   // A stray click or Escape mustn't throw away what's been typed. An AlertDialog ignores the click.
   <dialog.AlertDialog aria-label={@title} on.close={close_unless_typed_in()}>
     <form on.submit={save()}>
       <h2>{@title}</h2>
-      <Fields typed={edit @typed} is_new={@seen is none}/>
+      <Fields typed={edit @typed} partner_lookup={edit @partner_lookup} is_new={@seen is none}/>
       if not @problem.is_empty() { <p class="alert danger" role="alert">{@problem}</p> }
       <footer>
         if @seen is some(entry) {
@@ -91,7 +97,7 @@ view EntryForm(start: EntryDraft, original: Entry?) {
   </dialog.AlertDialog>
 }
 
-view Fields(edit typed: EntryDraft, is_new: Bool) {
+view Fields(edit typed: EntryDraft, edit partner_lookup: Text, is_new: Bool) {
   <div class="fields">
     <label>"Character" <input lang="ja" readonly={not is_new} value={edit @typed.glyph}/></label>
     <label>"Meaning" <input value={edit @typed.meaning}/></label>
@@ -111,6 +117,7 @@ view Fields(edit typed: EntryDraft, is_new: Bool) {
     }
   </div>
   <GlyphField label="Variant form of" text={edit @typed.variant_of}/>
+  <PartnersField partners={edit @typed.partners} lookup={edit @partner_lookup}/>
   <label>"Note" <input value={edit @typed.note}/></label>
   <label>
     <input type="checkbox" checked={edit @typed.is_only_a_part}/>"Only a part, so never a candidate"
@@ -134,6 +141,31 @@ view GlyphField(label: Str, edit text: Text) {
     </combobox.Combobox>
   </label>
 }
+
+// Whatever she leaves in the field becomes a chip too, so a mistake is refused and not dropped.
+view PartnersField(edit partners: Set<Text>, edit lookup: Text) {
+  <div class="partners-field">
+    <label for="partners">"Easily mistaken for"</label>
+    <combobox.MultiSelect
+      id="partners"
+      placeholder="Look up"
+      allows_custom={true}
+      no_options=""
+      chosen={@partners.map(partner => option_for(partner))}
+      options={look_up(library.set, @lookup).map(entry => option_for("{entry.glyph}"))}
+      on.search={@lookup = value}
+      on.change={@partners = Set.of(value.map(option => option.value))}
+    >
+      view row(option) {
+        entry = library.set.entry(read_glyph(option.value) else return) else return
+        <EntryOption entry={entry}/>
+      }
+      view chip(option) { <span class="kanji" lang="ja">{option.label}</span> }
+    </combobox.MultiSelect>
+  </div>
+}
+
+fn option_for(text: Str) -> combobox.Option { combobox.Option { value: text, label: text } }
 
 fn confirm_discard() -> Bool {
   await dialog.confirm(

@@ -3,7 +3,9 @@
 
 pub type Pairs { partners: Map<Char, Set<Char>> = Map() }
   // No pair is one-sided.
-  claim every a: Char { every b: Char { lists(@partners, a, b) == lists(@partners, b, a) } }
+  claim every a: Char {
+    every b: Char { lists(@partners, a, b) == lists(@partners, b, a) }
+  }
 
 spec fn lists(partners: Map<Char, Set<Char>>, a: Char, b: Char) -> Bool {
   partners.get(a) is some(others) and others.has(b)
