@@ -6,7 +6,7 @@
   gap: 1rem;
 }
 
-.trail, .stage, .missing { grid-column: 1 / -1 }
+.trail, .stage, .partners, .missing { grid-column: 1 / -1 }
 
 .trail { display: flex; flex-wrap: wrap; align-items: center; gap: 0.15rem; margin-bottom: -0.4rem }
 .trail .hint { margin-right: 0.4rem }

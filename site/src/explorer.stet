@@ -29,6 +29,7 @@ pub view Explorer() {
         <Portrait entry={entry}/>
         <StepIn entry={entry}/>
       </div>
+      <Partners glyph={entry.glyph}/>
       <StepOut glyph={entry.glyph}/>
       <StepSideways entry={entry}/>
     } else {
@@ -142,6 +143,24 @@ view Branch(piece: Piece, slot: Slot) {
       <Icon name={icons.pin}/>
     </button>
   </div>
+}
+
+view Partners(glyph: Char) {
+  live partners = library.set.partners_in_order(glyph)
+
+  if @partners.is_empty() { return }
+  <section class="panel partners">
+    <h2><Icon name={icons.glasses}/>"Easily mistaken for"</h2>
+    <Lookalikes>
+      view lists(cautioned) {
+        <ul class="tiles">
+          for partner in @partners {
+            <li><LookalikeTile glyph={partner} cautioned={cautioned}/></li>
+          }
+        </ul>
+      }
+    </Lookalikes>
+  </section>
 }
 
 view StepOut(glyph: Char) {

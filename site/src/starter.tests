@@ -32,6 +32,17 @@ test "the lookalikes that the notes call unlinked aren't linked" {
   }
 }
 
+test "the starter has just these pairs, and none of them is a link" {
+  set = starter_set()
+  wanted =
+    "礻衤 土士 口囗 氵冫 目罒 日目 人入 力刀 宀冖 广厂 广疒 亻彳 未末 干千 夂攵".split(' ').list()
+  for pair in wanted.map(it => it.chars.list()) {
+    expect set.pairs.has(pair[0], pair[1]) and not set.atlas.are_linked(pair[0], pair[1])
+  }
+
+  expect set.entries().sum(entry => entry.partners.size) == 2 * wanted.size
+}
+
 // These pins find just these characters, in any order.
 fn expect_found(wanted: [(Char, Place)], glyphs: Str) {
   expect found(wanted).sorted() == glyphs.chars.list().sorted()

@@ -1,49 +1,50 @@
 # The set that the page starts with. Each line is
 #
-#   character | layout and parts | meaning | readings | variant of | note
+#   character | layout and parts | meaning | readings | variant of | note | easily mistaken for
 #
 # and may stop early. A star marks a shape that's only ever a part, whose "meaning" is a nickname.
 # The layouts are listed in places.stet. Readings from Chinese are in capitals, and native ones in
 # small letters. Parts record how a printed character looks today, and not where it came from.
+# The last field lists a shape's partners, run together. A pair may be named on either line, or both.
 
 # Variant forms. These lines are the only links between one shape and another.
-*亻 | | standing person | | 人
-*氵 | | three drops | | 水 | It has one more stroke than 冫, which isn't linked to it.
+*亻 | | standing person | | 人 | | 彳
+*氵 | | three drops | | 水 | It has one more stroke than 冫, which isn't linked to it. | 冫
 *扌 | | hand on the left | | 手
 *忄 | | upright heart | | 心
 *灬 | | four dots | | 火 | In some characters the dots began as a tail or as legs, and not as fire.
 *刂 | | upright blade | | 刀
 *犭 | | beast | | 犬
-*礻 | | altar | | 示 | It has one stroke fewer than 衤, which isn't linked to it.
-*衤 | | robe | | 衣 | It has one stroke more than 礻, which isn't linked to it.
+*礻 | | altar | | 示 | It has one stroke fewer than 衤, which isn't linked to it. | 衤
+*衤 | | robe | | 衣 | It has one stroke more than 礻, which isn't linked to it. | 礻
 *⺮ | | bamboo top | | 竹
 *飠 | | food on the left | | 食
 *耂 | | old top | | 老
 
 # Other shapes that are only parts.
 *艹 | | grass top
-*罒 | | net | | | It looks like 目 on its side, but the two aren't linked.
-*宀 | | roof
-*冖 | | cover
+*罒 | | net | | | It looks like 目 on its side, but the two aren't linked. | 目
+*宀 | | roof | | | | 冖
+*冖 | | cover | | | | 宀
 *亠 | | lid
-*广 | | dotted cliff
-*厂 | | cliff
-*疒 | | sickbed
+*广 | | dotted cliff | | | | 厂疒
+*厂 | | cliff | | | | 广
+*疒 | | sickbed | | | | 广
 *尸 | | flag
 *辶 | | road
-*囗 | | enclosure | | | It's larger than 口 and always holds something. The two aren't linked.
+*囗 | | enclosure | | | It's larger than 口 and always holds something. The two aren't linked. | 口
 *冂 | | open box
 *凵 | | tray
 *勹 | | wrapper
-*冫 | | two drops
+*冫 | | two drops | | | | 氵
 *儿 | | legs
 *厶 | | elbow
 *匕 | | spoon
 *卜 | | divining rod
 *阝 | | ribbon | | | On the left it began as a hill, and on the right as a village.
-*彳 | | step
-*攵 | | tapping hand
-*夂 | | crossed legs
+*彳 | | step | | | | 亻
+*攵 | | tapping hand | | | | 夂
+*夂 | | crossed legs | | | | 攵
 *隹 | | small bird
 *彡 | | three hairs
 *艮 | | stopping
@@ -81,14 +82,14 @@
 八 | | eight | HACHI, ya
 九 | | nine | KYŪ, kokono
 十 | | ten | JŪ, tō
-人 | | person | JIN, hito
-入 | | enter | NYŪ, hairu | | It looks much like 人, but the two aren't linked.
-力 | | power | RYOKU, chikara
-刀 | | sword | TŌ, katana
+人 | | person | JIN, hito | | | 入
+入 | | enter | NYŪ, hairu | | It looks much like 人, but the two aren't linked. | 人
+力 | | power | RYOKU, chikara | | | 刀
+刀 | | sword | TŌ, katana | | | 力
 又 | | again | mata
-口 | | mouth | KŌ, kuchi | | Many a small square was never a mouth.
-土 | | soil | DO, tsuchi | | Its lower bar is the longer. It isn't linked to 士.
-士 | | warrior, scholar | SHI | | Its upper bar is the longer. It isn't linked to 土.
+口 | | mouth | KŌ, kuchi | | Many a small square was never a mouth. | 囗
+土 | | soil | DO, tsuchi | | Its lower bar is the longer. It isn't linked to 士. | 士
+士 | | warrior, scholar | SHI | | Its upper bar is the longer. It isn't linked to 土. | 土
 夕 | | evening | SEKI, yū
 大 | | big | DAI, ōkii
 小 | | small | SHŌ, chiisai
@@ -100,7 +101,7 @@
 工 | | craft | KŌ
 己 | | oneself | KO, onore
 巾 | | cloth | KIN
-干 | | dry | KAN, hosu
+干 | | dry | KAN, hosu | | | 千
 弓 | | bow | KYŪ, yumi
 丁 | | city block | CHŌ
 才 | | talent | SAI
@@ -114,7 +115,7 @@
 文 | | writing | BUN, fumi
 斤 | | axe, loaf | KIN
 方 | | direction | HŌ, kata
-日 | | sun, day | NICHI, hi
+日 | | sun, day | NICHI, hi | | | 目
 月 | | moon, month | GETSU, tsuki | | In words for the body, this shape began as 肉, flesh.
 木 | | tree | MOKU, ki
 欠 | | lack | KETSU, kakeru
@@ -129,7 +130,7 @@
 田 | | rice field | DEN, ta
 皮 | | skin | HI, kawa
 皿 | | dish | sara
-目 | | eye | MOKU, me
+目 | | eye | MOKU, me | | | 罒日
 矢 | | arrow | SHI, ya
 立 | | stand | RITSU, tatsu
 央 | | center | Ō
@@ -149,11 +150,11 @@
 非 | | not | HI
 
 # A simpler character with a stroke or two more.
-千 | overlay 十ノ | thousand | SEN, chi
+千 | overlay 十ノ | thousand | SEN, chi | | | 干
 中 | overlay 口丨 | middle | CHŪ, naka
 本 | overlay 木一 | book, origin | HON, moto
-未 | overlay 木一 | not yet | MI | | Its top bar is the shorter, unlike that of 末.
-末 | overlay 木一 | end | MATSU, sue | | Its top bar is the longer, unlike that of 未.
+未 | overlay 木一 | not yet | MI | | Its top bar is the shorter, unlike that of 末. | 末
+末 | overlay 木一 | end | MATSU, sue | | Its top bar is the longer, unlike that of 未. | 未
 東 | overlay 木日 | east | TŌ, higashi | | It looks like the sun behind a tree, but began as a picture of a tied sack.
 束 | overlay 木口 | bundle | SOKU, taba
 玉 | overlay 王丶 | jewel | GYOKU, tama
