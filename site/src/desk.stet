@@ -2,6 +2,7 @@
 import storage
 import widgets/toasts
 import ./library
+import ./near_misses { Suggestion, near_misses }
 import ./notebook { Notebook, max_pins }
 import ./places { Place }
 import ./search { Pin, search }
@@ -15,6 +16,7 @@ pub live is_unreadable = @saved.is_unreadable
 pub live is_unsaved = @saved.has_failed
 pub live study_count = @parts.size + @kept.size
 pub live candidates = if @pins.is_empty() { [] } else { search(library.set.atlas, @pins) }
+pub live misses = near_misses(library.set, @pins)
 
 pub fn pin(glyph: Char, place: Place = :anywhere) {
   if not change(it => it.pin(Pin { glyph, place })) {
@@ -31,6 +33,8 @@ pub fn allow_variants(index: Int, seen: Pin, takes_variants: Bool) {
 }
 
 pub fn unpin(index: Int, seen: Pin) { change(it => it.unpin(index, seen)) }
+
+pub fn follow(suggestion: Suggestion) { change(it => it.follow(suggestion)) }
 
 pub fn clear_pins() { change(it => it.clear_pins()) }
 

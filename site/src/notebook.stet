@@ -1,5 +1,6 @@
 // What a reader has pinned, and the study list that grows from it.
 import json { Json }
+import ./near_misses { Suggestion }
 import ./places { Place }
 import ./search { Pin }
 
@@ -21,9 +22,15 @@ pub type Notebook {
   }
 
   // In the same way, only the methods that are about pins change them.
-  claim every method except [pin, move_pin, allow_variants, unpin, clear_pins, forget_places] {
-    @pins == old @pins
-  }
+  claim every method except [
+    pin,
+    move_pin,
+    allow_variants,
+    unpin,
+    follow,
+    clear_pins,
+    forget_places,
+  ] { @pins == old @pins }
 
   // Only a position button can turn a card's position into "anywhere".
   claim every method except [move_pin] {
@@ -47,11 +54,15 @@ pub fn Notebook.pin(edit self, pin: Pin) -> Bool {
 
   if @pins.size == max_pins { return false }
   @pins.push(pin)
-  if pin.place != :anywhere or not @parts.has(pin.glyph) { @parts[pin.glyph] = pin.place }
+  note_new_pin(edit @parts, pin.glyph, pin.place)
   true
 }
 
-// Another tab may have moved the pins since they were drawn, so this and the next two are told
+fn note_new_pin(edit parts: Map<Char, Place>, glyph: Char, place: Place) {
+  if place != :anywhere or not parts.has(glyph) { parts[glyph] = place }
+}
+
+// Another tab may have moved the pins since they were drawn, so this and the next three are told
 // which pin the reader saw, and leave any other alone.
 pub fn Notebook.move_pin(edit self, index: Int, seen: Pin, place: Place) {
   claim if old @pins.get(index) == seen {
@@ -89,6 +100,28 @@ pub fn Notebook.unpin(edit self, index: Int, seen: Pin) {
   claim has_the_same_study(old self, self)
 
   if @pins.get(index) == seen { _ = @pins.remove(index) }
+}
+
+pub fn Notebook.follow(edit self, suggestion: Suggestion) {
+  spec is_as_seen = old @pins.get(suggestion.index) == suggestion.pin
+  claim @pins == suggestion.applied_to(old @pins)
+  claim is_as_seen or identical(self, old self)
+
+  // A swap does to the study list just what a new pin would, and the others leave it alone.
+  claim if is_as_seen and suggestion.change is :swap(partner) {
+    place = suggestion.pin.place
+    touches_only_the_part(old self, self, partner)
+      and @parts.get(partner)
+        == if place == :anywhere { (old @parts).get(partner) else place } else { place }
+  } else {
+    has_the_same_study(old self, self)
+  }
+
+  if @pins.get(suggestion.index) != suggestion.pin { return }
+  @pins = suggestion.applied_to(@pins)
+  if suggestion.change is :swap(partner) {
+    note_new_pin(edit @parts, partner, suggestion.pin.place)
+  }
 }
 
 pub fn Notebook.clear_pins(edit self) {

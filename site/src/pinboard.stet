@@ -3,6 +3,7 @@ import icons { Icon }
 import ./address
 import ./desk
 import ./library
+import ./near_miss_list { NearMissList }
 import ./places { Place }
 import ./search { NextPart, Pin, next_parts, search }
 import ./tiles { Glyph, LookalikeTile, Lookalikes, PlaceIcon }
@@ -26,6 +27,7 @@ pub view Pinboard() {
         }
       </ol>
       <Candidates/>
+      <NearMissList/>
     }
     <NextParts/>
   </section>
@@ -109,7 +111,9 @@ view NoCandidates() {
 
   if @elsewhere > 0 {
     <p class="hint">"Nothing has these pieces in those positions."</p>
-    <button on.click={desk.forget_places()}>"Allow any position ({@elsewhere})"</button>
+    if not desk.misses.any(miss => miss.suggestion.change == :allow_anywhere) {
+      <button on.click={desk.forget_places()}>"Allow any position ({@elsewhere})"</button>
+    }
   } else {
     <p class="hint">
       "Nothing in this set has a separate piece for every pin. Take one out, or try a shape that looks like it."

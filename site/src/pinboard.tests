@@ -29,7 +29,8 @@ test "a position narrows the candidates, and a dead end offers a way out" {
     and tab.texts(css(".phrase")) == ["temple at the bottom"]
   tab.click("Pin 1: Left")
   expect tab.texts(css(".count")) == ["0 candidates"]
-  tab.click("Allow any position (8)")
+  expect tab.texts(css(".gain")) == ["8 new"]
+  tab.click("Allow 寺 anywhere")
   expect tab.texts(css(".phrase")) == ["temple anywhere"]
 }
 

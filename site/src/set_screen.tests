@@ -152,3 +152,31 @@ test "until she says yes, a saved set that can't be read stays as it is, and can
   tab.click("Download")
   expect tab.downloads()[0].body == damaged
 }
+
+fn soil_and_warrior(rest_of_line: Str) -> Text {
+  "土 | | soil\n士 | | warrior{rest_of_line}\n口 | | mouth\n吉 | stack 士口 | luck"
+}
+
+fn suggestions_with(tab: BrowserTab, file: Str) -> List<Text> {
+  open_file(tab, file)
+  tab.click("Use the file")
+  tab.click("Explore")
+  suggestions = tab.texts(css(".suggestion > *, .near-misses .kanji"))
+  tab.click("Edit the set")
+  suggestions
+}
+
+test "a file's pairs give near misses and outlast a download, and one with a missing shape is refused" {
+  tab = open_tab("/?at=寺")
+  tab.click("Pin 土 at the top")
+  tab.click("Edit the set")
+  both: List<Text> = ["Try 士 for 土", "1 new", "吉", "Allow 土 anywhere", "1 new", "土"]
+  expect suggestions_with(tab, soil_and_warrior(" | | | | 土")) == both
+  tab.click("Download")
+  expect suggestions_with(tab, soil_and_warrior("")) == both[3..]
+  expect suggestions_with(tab, tab.downloads()[0].body.utf8_lossy()) == both
+  open_file(tab, soil_and_warrior(" | | | | 工"))
+  expect tab.is_visible(
+    "Nothing was changed. 士 is paired with 工, which isn't in the set. Add that first."
+  )
+}

@@ -132,6 +132,7 @@ test "turning off linked forms, or allowing any position, doesn't move a card" {
   }
 
   tab.click("Pin 3: take out")
+  tab.click("Pin 1: Left")
   tab.click("Pin 2: Left")
   tab.click("Allow any position (3)")
   expect cards(tab) == ["Pin 火 on the left"]

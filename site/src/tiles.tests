@@ -14,7 +14,7 @@ const needs_no_caution: List<Str> = [
 
 // Every character on the page that's in none of those places, and has no caution beneath its list.
 fn uncautioned(tab: BrowserTab) -> List<Text> {
-  places = needs_no_caution + [".tiles:has(~ .caution)"]
+  places = needs_no_caution + [".tiles:has(~ .caution)", ".suggestion:has(~ .caution)"]
   elsewhere = places.map(place => ":not({place}):not({place} *)").join("")
   tab.texts(css("[lang=ja]{elsewhere}, main a[href*='at=']{elsewhere}"))
 }
