@@ -25,6 +25,31 @@ test "picking a candidate from far down the page brings it into view" {
   expect 0.0 <= tab.bounding_box(css(".square")).y < 500.0
 }
 
+test "the floating count says when there are near misses, and fits a phone even with six pins" {
+  tab = open_tab("/?at=魔")
+  tab.resize(390, 800)
+  for glyph in "木木".chars { tab.click("Pin {glyph}") }
+  expect tab.texts(css(".summary span")) == ["木 木", "10 candidates"]
+  for glyph in "田儿厶".chars { tab.click(css(".piece button[aria-label^='Pin {glyph}']")) }
+  tab.visit("/?at=厂")
+  tab.click("Pin this shape")
+  expect tab.texts(css(".summary span")) == ["木 木 田 儿 厶 厂", "0 candidates", "See near misses"]
+  for part in ["html", ".summary", ".near-misses"] {
+    expect not tab.overflows_horizontally(css(part))
+  }
+}
+
+test "each position button shows its word, at every width" {
+  tab = open_tab("/")
+  tab.click("Pin this shape")
+  for width in [320, 390, 800, 1280] {
+    tab.resize(width, 800)
+    expect tab.texts(css(".places button"))
+      == ["Anywhere", "Left", "Right", "Top", "Bottom", "Middle", "Outside", "Inside"]
+    expect not tab.overflows_horizontally(css(".places"))
+  }
+}
+
 test "random clicking and typing never breaks the page" {
   set_time_limit(2m)
   for screen in ["explore", "study", "set"] { open_tab("/?screen={screen}").run_random_steps(40) }

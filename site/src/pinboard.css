@@ -13,13 +13,13 @@ header { display: flex; align-items: center; justify-content: space-between; gap
   background: var(--wash);
 }
 
-.pinned { grid-row: span 2; margin-right: 0.6rem; color: var(--primary-text); font-size: 2.4rem; line-height: 1; text-decoration: none }
+.pinned { margin-right: 0.6rem; color: var(--primary-text); font-size: 2.4rem; line-height: 1; text-decoration: none }
 .phrase { margin: 0; font-size: 0.9rem; overflow-wrap: anywhere }
-.places, .pins label { grid-column: 2 / -1 }
+.places, .pins label { grid-column: 1 / -1 }
 .pins label { margin-top: 0.25rem; font-weight: 400 }
 
-.places { display: flex; gap: 1px }
-.places button { display: grid; flex: 0 1 2rem; place-items: center; height: 1.75rem; border-radius: 5px; color: var(--muted-foreground) }
+.places { display: grid; grid-template-columns: repeat(4, auto); gap: 1px; margin: 0.2rem 0 0 -0.3rem }
+.places button { display: flex; flex-wrap: wrap; align-items: center; justify-content: start; gap: 0 0.2rem; min-height: 1.75rem; padding: 0 0.25rem; border-radius: 5px; color: var(--muted-foreground); font-size: 0.75rem }
 .places button:hover { background: var(--card) }
 .places button[aria-pressed="true"] { background: var(--primary); color: var(--primary-foreground) }
 
@@ -43,13 +43,17 @@ header { display: flex; align-items: center; justify-content: space-between; gap
 .next-parts small { color: var(--muted-foreground); font-size: 0.65rem; line-height: 1.1 }
 
 .summary { display: none }
+.summary .lead { padding: 0.1rem 0.5rem; border-radius: 1rem; background: var(--card); color: var(--primary-text); font-size: 0.8rem }
 
 @media (max-width: 62rem) {
   .summary {
     position: sticky;
     bottom: 0.75rem;
     display: flex;
-    gap: 0.75rem;
+    flex-wrap: wrap;
+    gap: 0.1rem 0.75rem;
+    height: auto;
+    padding-block: 0.4rem;
     margin: 0.75rem auto 0;
     border-radius: 2rem;
     box-shadow: 0 4px 16px rgb(0 0 0 / 0.3);

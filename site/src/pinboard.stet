@@ -66,10 +66,9 @@ view PinRow(index: Int, pin: Pin) {
           class="plain"
           aria-label="{@title}: {place.label}"
           aria-pressed={place == pin.place}
-          data-tip={place.label}
           on.click={desk.move_pin(index, pin, place)}
         >
-          <PlaceIcon place={place}/>
+          <PlaceIcon place={place}/>{place.label}
         </button>
       }
     </div>
@@ -160,5 +159,6 @@ pub view PinSummary() {
     <Icon name={icons.pin}/>
     <span lang="ja">{desk.pins.map(pin => "{pin.glyph}").join(" ")}</span>
     <span>{candidate_count()}</span>
+    if not desk.misses.is_empty() { <span class="lead">"See near misses"</span> }
   </button>
 }
