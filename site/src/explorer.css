@@ -42,7 +42,7 @@
 
 .portrait .actions { display: grid; gap: 0.4rem; margin-top: 0.6rem }
 
-.step-in { display: flex; flex-direction: column; gap: 0.75rem }
+.step-in { container-type: inline-size; display: flex; flex-direction: column; gap: 0.75rem }
 .step-in > * { margin: 0 }
 
 .leaf { margin: auto 0; padding: 1rem 0; color: var(--muted-foreground); text-align: center }
@@ -115,4 +115,14 @@
   .square { width: 8.5rem; height: 8.5rem; margin: 0; font-size: 6.8rem }
   .variants { justify-content: start }
   .branches { --reach: 0.85rem }
+}
+
+/* Where four levels won't fit side by side, each piece's parts hang below it, as in an outline. */
+@container (max-width: 31rem) {
+  .branches:has(li li li li) { --reach: 1.2rem; --elbow: 3.2rem }
+  .branches:has(li li li li) li { flex-direction: column; align-items: start }
+  .branches:has(li li li li) ul::before { content: none }
+  .branches:has(li li li li) li::before { top: var(--elbow) }
+  .branches:has(li li li li) li:first-child::after { top: -0.7rem }
+  .branches:has(li li li li) li:last-child::after { bottom: calc(100% - var(--elbow)) }
 }

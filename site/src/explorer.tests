@@ -1,6 +1,7 @@
-import test_tabs { BrowserTab, css, open_tab }
+import test_tabs { BrowserTab, css, open_tab, wait }
 import ./reader { FullFonts, glyphs_in }
 import ./spare_font/install { Fonts }
+import ./starter { starter_set }
 
 with test_tabs, Fonts = FullFonts {}
 
@@ -135,4 +136,29 @@ test "a note that's saved from an old form keeps the pair that another tab has m
   first.click("Save")
   expect first.texts(css(".note")) == ["Look at the bars."]
   expect glyphs_in(first, ".partners") == "士工"
+}
+
+// Tiles have one width, so a diagram is as wide as its deepest level and that level's labels make
+// it.
+test "every width of diagram in the starter fits a phone" {
+  set_time_limit(2m)
+  atlas = starter_set().atlas
+  var examples = Map<(Int, List<Text>), Char>()
+  for glyph, shape in atlas.shapes {
+    if shape.parts.is_empty() { continue }
+    routes = atlas.pieces_of(glyph).map(piece => piece.route)
+    depth = routes[routes.size - 1].size
+    labels = routes.filter_map(route => Text((try route.get(depth - 1)).label))
+    examples[(depth, labels)] = glyph
+  }
+
+  expect examples.values().has('働') and examples.values().has('導')
+  tab = open_tab("/")
+  tab.resize(390, 800)
+  for _, glyph in examples {
+    tab.visit("/?at={glyph}")
+    wait(1s)  // The pieces slide in from the left.
+    expect not tab.overflows_horizontally(css(".branches"))
+    expect not tab.overflows_horizontally(css("html"))
+  }
 }
