@@ -1,6 +1,8 @@
 // The editable set: an Atlas of shapes, and beside it what each character means, and which shapes
 // are easily mistaken for each other.
-import ./atlas { Atlas, Flaw, Shape, is_sound, sound_if_it_adds_no_parts, take_apart }
+import ./atlas {
+  Atlas, Flaw, Shape, adds_no_parts, is_sound, sound_if_it_adds_no_parts, take_apart,
+}
 import ./pairs { Pairs }
 
 // A set is saved with one entry to a line and bars between the fields, so no field may hold either.
@@ -145,8 +147,7 @@ pub fn Characters.save(edit self, entry: Entry, seen: Entry?) fails Flaw | Refus
     are_same_but_for_pairs(@entry(glyph), old @entry(glyph)) or old @entry(glyph) == seen
   }
 
-  // A pair comes or goes only if it's this entry's, and she added it to what she saw or took it
-  // off.
+  // A pair comes or goes only if it's this entry's, and she herself added or removed it.
   claim every a: Char {
     every b: Char {
       a == entry.glyph or b == entry.glyph or @pairs.has(a, b) == old @pairs.has(a, b)
@@ -159,7 +160,9 @@ pub fn Characters.save(edit self, entry: Entry, seen: Entry?) fails Flaw | Refus
   }
 
   // Changing only pairs or words leaves all that a search or a step goes by.
-  claim if seen?.shape == entry.shape { identical(@atlas.shapes, old @atlas.shapes) }
+  claim if seen?.shape == entry.shape {
+    @atlas.shapes.entry_list() == (old @atlas.shapes).entry_list()
+  }
 
   // Rewording an entry is never refused, and nor is a plain shape, with no parts, link or pair.
   claim if is_as_seen and seen?.shape == entry.shape and seen?.partners == entry.partners {
@@ -190,6 +193,15 @@ pub fn Characters.save(edit self, entry: Entry, seen: Entry?) fails Flaw | Refus
   @glosses[entry.glyph] = entry.gloss
   @pairs.remove_all_of(entry.glyph)
   @pairs.add(entry.glyph, entry.partners)
+  proof equal_by_members(@pairs.partners_of(entry.glyph), entry.partners)
+}
+
+proof fn equal_by_members(a: Set<Char>, b: Set<Char>) {
+  require every glyph: Char { a.has(glyph) == b.has(glyph) }
+  claim a == b
+
+  pigeonhole(a.keys(), glyph => glyph, b.keys())
+  pigeonhole(b.keys(), glyph => glyph, a.keys())
 }
 
 fn with_shape(take shapes: Map<Char, Shape>, entry: Entry) -> Map<Char, Shape> {
@@ -227,6 +239,7 @@ pub fn Characters.remove(edit self, seen: Entry) fails Flaw | Refusal {
     if shape.parts.has(glyph) or shape.variant_of == glyph { fail Refusal.still_used(glyph, other) }
   }
 
+  prove adds_no_parts(@atlas.shapes, shapes)
   proof sound_if_it_adds_no_parts(@atlas, shapes)
   @atlas = Atlas.of(shapes)
   @glosses.retain((other, _) => other != glyph)

@@ -13,6 +13,16 @@ pub data NearMiss { key suggestion: Suggestion, gained: List<Char> }
 
 // Another tab may have changed the pin since the suggestion was made, and then nothing happens.
 pub fn Suggestion.applied_to(self, pins: [Pin]) -> List<Pin> {
+  claim if pins.get(@index) != @pin {
+    result == pins
+  } else {
+    match @change {
+      :swap(glyph) => result == pins.with_item_at(@index, Pin { ..@pin, glyph })
+      :allow_anywhere => result == pins.with_item_at(@index, Pin { ..@pin, place: :anywhere })
+      :take_out => result == pins.without(@index)
+    }
+  }
+
   if pins.get(@index) != @pin { return pins.list() }
   var changed = pins.list()
   match @change {
@@ -61,7 +71,8 @@ pub fn near_misses(set: Characters, pins: [Pin]) -> List<NearMiss> {
 
   claim every miss in result { miss.gained.all_distinct(it => it) }
 
-  // No match is ever called a near miss.
+  // No match is ever called a near miss, and no suggestion leaves her with no pins.
+  claim every miss in result { not miss.suggestion.applied_to(pins).is_empty() }
   claim every miss in result {
     every glyph in miss.gained { not is_candidate(set.atlas, pins, glyph) }
   }
@@ -69,21 +80,42 @@ pub fn near_misses(set: Characters, pins: [Pin]) -> List<NearMiss> {
   if pins.is_empty() { return [] }
   candidates = Set.of(glyphs_found(set.atlas, pins))
   suggestions(set, pins, candidates.is_empty())
-    .map(suggestion => {
-      found = glyphs_found(set.atlas, suggestion.applied_to(pins))
-      NearMiss { suggestion, gained: found.filter(glyph => not candidates.has(glyph)) }
+    .map(suggestion => NearMiss {
+      suggestion,
+      gained: newly_found(set.atlas, suggestion.applied_to(pins), candidates),
     })
     .filter(miss => not miss.gained.is_empty())
 }
 
+fn newly_found(atlas: Atlas, pins: [Pin], known: Set<Char>) -> List<Char> {
+  claim every glyph: Char {
+    result.has(glyph) == (is_candidate(atlas, pins, glyph) and not known.has(glyph))
+  }
+
+  claim result.all_distinct(it => it)
+
+  glyphs_found(atlas, pins).filter(glyph => not known.has(glyph))
+}
+
 fn glyphs_found(atlas: Atlas, pins: [Pin]) -> List<Char> {
+  claim every glyph: Char { result.has(glyph) == is_candidate(atlas, pins, glyph) }
+  claim result.all_distinct(it => it) and result.size == candidate_count(atlas, pins)
+
   search(atlas, pins).map(found => found.glyph)
 }
 
 // Each change that's worth a search, in the order that they're offered.
 fn suggestions(set: Characters, pins: [Pin], is_dead_end: Bool) -> List<Suggestion> {
+  proved require is_dead_end == (candidate_count(set.atlas, pins) == 0)
+  claim every suggestion: Suggestion { result.has(suggestion) == is_allowed(set, pins, suggestion) }
+
   var swaps = List<Suggestion>(), loosenings = List<Suggestion>(), removals = List<Suggestion>()
   for index, pin in pins {
+    invariant every made: Suggestion {
+      (swaps.has(made) or loosenings.has(made) or removals.has(made))
+        == (made.index < index and is_allowed(set, pins, made))
+    }
+
     if pins.find(pin) != index { continue }
     partners = set.partners_in_order(pin.glyph)
     swaps.append(partners.map(partner => Suggestion { index, pin, change: :swap(partner) }))

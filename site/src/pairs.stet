@@ -32,6 +32,15 @@ pub fn Pairs.add(edit self, glyph: Char, others: Set<Char>) {
   }
 
   for other in others {
+    invariant every a: Char {
+      every b: Char {
+        lists(@partners, a, b)
+          == (lists(old @partners, a, b)
+            or (a == glyph and others.has(b) and not _rest.has(b))
+            or (b == glyph and others.has(a) and not _rest.has(a)))
+      }
+    }
+
     @partners.get_or_insert(glyph, Set()).add(other)
     @partners.get_or_insert(other, Set()).add(glyph)
   }
@@ -42,6 +51,17 @@ pub fn Pairs.remove_all_of(edit self, glyph: Char) {
     every b: Char { @has(a, b) == (old @has(a, b) and a != glyph and b != glyph) }
   }
 
-  for other in @partners_of(glyph) { @partners[other].retain(it => it != glyph) }
+  others = @partners_of(glyph)
+  for other in others {
+    invariant every a: Char {
+      every b: Char {
+        is_removed = b == glyph and others.has(a) and not _rest.has(a)
+        lists(@partners, a, b) == (lists(old @partners, a, b) and not is_removed)
+      }
+    }
+
+    @partners[other].retain(it => it != glyph)
+  }
+
   _ = @partners.swap_remove(glyph)
 }
