@@ -55,7 +55,6 @@ pub fn Characters.of(entries: [Entry]) -> Characters fails Flaw | Refusal {
   var shapes = Map<Char, Shape>(), glosses = Map<Char, Gloss>()
   for at, entry in entries {
     invariant shapes.keys() == entries[..at].map(done => done.glyph)
-    invariant every glyph: Char { glosses.has(glyph) == shapes.has(glyph) }
     invariant every done in entries[..at] {
       shapes.get(done.glyph) == done.shape and glosses.get(done.glyph) == done.gloss
     }
@@ -199,9 +198,6 @@ pub fn Characters.save(edit self, entry: Entry, seen: Entry?) fails Flaw | Refus
 proof fn equal_by_members(a: Set<Char>, b: Set<Char>) {
   require every glyph: Char { a.has(glyph) == b.has(glyph) }
   claim a == b
-
-  pigeonhole(a.keys(), glyph => glyph, b.keys())
-  pigeonhole(b.keys(), glyph => glyph, a.keys())
 }
 
 fn with_shape(take shapes: Map<Char, Shape>, entry: Entry) -> Map<Char, Shape> {
