@@ -140,17 +140,32 @@ Each is about a call that returns. That the code never panics, and always ends, 
   parts first. No heading appears twice, no entry is listed twice, and none lists itself.
 - If one entry lists another sideways, that one lists it too, under the same heading.
 
-Searching and stepping can't depend on meanings, since they're given only an `Atlas`, which has none.
+Searching and stepping can't depend on meanings or pairs, since they're given only an `Atlas`, which has
+neither. Saving an entry with only its pairs or words changed leaves the atlas's shapes as they were.
 
-**Editing** (atlas.stet, characters.stet, app.stet)
+**Near misses** (near_misses.stet, notebook.stet)
+
+- The suggestions are exactly those that rule 14 allows and that would find something new. Their order
+  and labels, and that none is offered twice, are only tested.
+- Each one lists exactly the characters that would be candidates after it and aren't now, once each. So
+  no match is called a near miss. Their order is only tested.
+- Following one gives just the pins that it was counted for, if the pins are still the same. It changes
+  its own pin in place and no other, and changes nothing if that pin is no longer the one she saw.
+
+**Editing** (atlas.stet, characters.stet, pairs.stet, draft.stet, app.stet)
 
 - In every set, each part and linked variant exists, no shape is linked to itself or inside itself,
-  and none has more than 24 pieces.
+  and none has more than 24 pieces. Each pair works both ways, and joins two different shapes that exist.
+- A set that's made from a list of entries has just the pairs that either side names.
 - An entry is saved over or deleted only if it's still the one that the reader saw, and added only if
   it isn't there. That the form passes on what she saw is only tested.
 - Given that, saving one succeeds just when the set would still be sound. So rewording one, or adding a
-  shape with no parts or link, isn't refused. Deleting one succeeds just when no other uses it.
-- Either leaves the other entries as they were, and changes nothing if it's refused.
+  shape with no parts, link or pair, isn't refused. Deleting one succeeds just when no other has it as a
+  part or names it as a variant.
+- Either leaves the other entries as they were, but for their pairs with this one, and changes nothing if
+  it's refused. Saving adds or removes a pair only where the entry differs from the one she saw.
+- A form that catches up takes each pair that has changed in the set, and leaves the others as she has
+  them. That it catches up after each refusal that calls for it is only tested.
 - No handler on any screen replaces or resets the set unless it asked a question and got a yes. This
   assumes Stet's experimental model of a page. What the question says is only tested, and so is that
   storing a single edit, which needs no yes, keeps the rest of the set and leaves a damaged one alone.
@@ -161,6 +176,7 @@ Searching and stepping can't depend on meanings, since they're given only an `At
 - A new pin with a position sets its card's, and so does moving a pin. A new pin with none, or turning
   linked forms on or off, leaves a card that's there as it was. Only moving a pin can turn a card's
   position into "anywhere". That just the position buttons move a pin is only tested.
+- A swap does to the list just what a new pin would, and the other two suggestions leave it alone.
 - A pin is moved or taken out just when it's still the one that the reader saw, and no other pin is.
 - Of the notebook's operations, only a removal takes anything off the list, and it takes just that one.
 - None of them changes any card but the one that it's about, and only those about pins change the pins.
@@ -182,12 +198,14 @@ The proofs stop at plain values, so none covers what's drawn, or how the set is 
 - The text format, and that a sound file is accepted. Runs of edits are compared with a plain list,
   through the saved text, and every character that the form accepts is read back.
 - Storage, Undo, and two tabs at once.
+- That a near miss which she keeps has no pins noted, and when "Allow any position" is offered.
+- Rule 17, in Chromium. Of the starter's diagrams, the test draws one for each width that they can have.
 - That the starter has every piece and link of the first one, which first_starter.txt records.
 - That the lookup finds each entry by its names, the order of the tiles under Step out and Step
   sideways, which of two main positions a pin button prefers, the words of each heading and refusal,
   the practice panel and the spare font.
 
-The positions and the search are also compared with plain models.
+The positions, the search, the near misses and two tabs' edits to pairs are also compared with plain models.
 
 ### Not checked
 
@@ -198,11 +216,13 @@ Four katakana, ナ, ク, ヨ and ノ, stand in for parts that few fonts have. Th
 character of their own, so they're recorded as the nearest shapes, 白 and 王, over the stroke ㇉.
 
 Nothing bounds a search's time. Six pins can take a few seconds on a made-up character that has one
-part fourteen times.
+part fourteen times. Each change that's tried for a near miss is one more search. On a made-up set of
+20,000 entries that's about 40 ms, so there a pin with 200 partners takes some eight seconds.
 
 ## Limits
 
 - The starter set hasn't been checked against a dictionary.
+- A reader who saved her own set before there were pairs gets the starter's only by Reset.
 - A damaged study list can't be recovered from the page. It warns, and the next pin starts a new list.
   The browser keeps the first damaged text under `notebook.unread`, which the page never shows.
 - A browser that's killed can lose its last minute of saves, and a reload loses a form that's half typed.
@@ -223,4 +243,5 @@ It uses Stet's look, icons, data table, combobox, dialogs, toasts and tooltips. 
 - **tree_view** is an outline whose branches open and close. A character's parts are few, and are
   clearer as a diagram that's always open.
 - **tabs** switches panels in place. The three screens are links, so that Back and bookmarks work.
-- **MultiSelect** leaves a chosen option out of its list, but a part may be pinned twice.
+- **MultiSelect** leaves a chosen option out of its list, but a part may be pinned twice. So it's used
+  for a shape's partners, and not for the pins.
