@@ -22,8 +22,8 @@ has only been tried in Chromium.
   Cover the answers to test yourself.
 - **Edit the set.** Add, change or delete entries, link variant forms, pair shapes that are easily
   mistaken, and download or open the set as text. Pins, the study list and edits are kept in your
-  browser. Once you've edited the set, you keep your own copy until you press Reset. Escape asks before
-  it closes a form that you've typed in.
+  browser. Once you've edited the set, you keep your own copy until you press Reset, and *Update from
+  the starter* adds what it lacks. Escape asks before it closes a form that you've typed in.
   A deletion can be undone for ten seconds, and an Undo that's refused is offered again.
 
 ## The rules that it keeps
@@ -57,9 +57,9 @@ has only been tried in Chromium.
    deletes a shape that another uses. Nor can it undo another tab's: if the entry has changed since the
    form was opened, the form says so, fills in the fields that you left alone, and waits for you to try
    again.
-8. **The set is replaced or reset only after a yes.** If the saved set can't be read, the page says so
-   and uses the starter. Download then gives the damaged text, to mend and open again, and edits are
-   refused until you open a file or press Reset.
+8. **The set is replaced, reset or updated only after a yes.** If the saved set can't be read, the page
+   says so and uses the starter. Download then gives the damaged text, to mend and open again, and edits
+   are refused until you open a file or press Reset.
 9. **Trouble with storage is never hidden.** Every screen has a warning for as long as the set or the
    study list can't be read, or has changes that the browser wouldn't save.
 10. **A step sideways always leads back.** Each entry is listed once, none lists itself, and no heading
@@ -75,7 +75,7 @@ has only been tried in Chromium.
     After that, the card's position is set by a new pin that has one, or by any of a pin's position
     buttons, "Anywhere" included. Turning a pin's linked forms on or off doesn't move the card.
 12. **The starter only gains pieces.** Pins that found a character in the first starter still find it.
-    A set that a reader has saved stays as she saved it, so she gets the new pieces only by Reset.
+    A set that a reader has saved stays as she saved it, until she updates or resets it.
 13. **Easily mistaken shapes come in pairs.** A pair works both ways, isn't chained, and isn't a variant
     link. A shape may have several *partners*, which its page lists in the order of the set's entries.
     - Either shape's form adds or removes a pair. Pairing a shape with itself or a missing one is refused.
@@ -101,7 +101,22 @@ has only been tried in Chromium.
 16. **A near miss never passes for a match.** Pairs change no candidate, count, next piece or step, and a
     near miss that you keep isn't noted as found by your pins.
 17. **It works on a phone,** 390 px wide. The floating count says when there are near misses, each position
-    button has a visible word, and every starter diagram fits the width.
+    button has a visible word, and every starter diagram fits the width. So do the five buttons of "Edit
+    the set", and the update's question.
+18. **An update from the starter loses nothing of yours.** What you wrote is still there, pins that found
+    a character still find it, and your pins and study list are left alone. It does three things:
+    - It adds each starter entry that your set lacks, even one that you deleted, just as the starter has
+      it. These go after your entries, in the starter's order.
+    - Where your set leaves an entry in one piece and the starter takes it apart, yours gets the starter's
+      layout and parts. It gets the starter's note too, if it has none.
+    - It adds each starter pair that your set lacks.
+
+    Rule 7 comes first. If your breakdowns and the starter's would together put a character inside itself,
+    or give one more than 24 pieces, the whole update is refused before it asks, and names that character.
+19. **An update does just what its question counted,** as in "Add 19 entries, take 6 apart and add 15
+    pairs?" A count of zero is left out. Straight afterward there's nothing left to update, and with nothing
+    to update the button is disabled. If another tab changes which entries or pairs it would touch while
+    the question is open, a yes changes nothing, and says why. Any other edit from that tab is kept.
 
 ### Proved, for any set and any pins
 
@@ -222,7 +237,7 @@ part fourteen times. Each change that's tried for a near miss is one more search
 ## Limits
 
 - The starter set hasn't been checked against a dictionary.
-- A reader who saved her own set before there were pairs gets the starter's only by Reset.
+- An update is all or nothing, and brings no correction to a word, link or breakdown that a set has already.
 - A damaged study list can't be recovered from the page. It warns, and the next pin starts a new list.
   The browser keeps the first damaged text under `notebook.unread`, which the page never shows.
 - A browser that's killed can lose its last minute of saves, and a reload loses a form that's half typed.
