@@ -224,10 +224,10 @@ The positions, the search, the near misses and two tabs' edits to pairs are also
 
 ### Not checked
 
-The starter set has 508 characters and 62 other parts. It was written from memory, so a reading, a
+The starter set has 520 characters and 66 other parts. It was written from memory, so a reading, a
 breakdown or a note may be wrong. It gives one or two readings for each character, in Latin letters. A
 search sees only the parts that the set records.
-Four katakana, ナ, ク, ヨ and ノ, stand in for parts that few fonts have. The tops of 鳥 and 馬 have no
+Five katakana, ナ, ク, ヨ, ノ and メ, stand in for parts that few fonts have. The tops of 鳥 and 馬 have no
 character of their own, so they're recorded as the nearest shapes, 白 and 王, over the stroke ㇉.
 
 Nothing bounds a search's time. Six pins can take a few seconds on a made-up character that has one

@@ -94,7 +94,7 @@ test "two tabs that edit at once both keep their work" {
   second.visit("/?screen=set")
   expect glyphs_in(second, "tbody").starts_with("呆杏")
   expect second.texts(css("hgroup p"))
-    == ["510 characters and 62 other parts. Your changes stay in this browser."]
+    == ["522 characters and 66 other parts. Your changes stay in this browser."]
 }
 
 test "a saved set that's damaged gives way to the starter, and says so" {

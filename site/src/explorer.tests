@@ -39,8 +39,8 @@ test "repeats are counted, and variants are listed apart" {
 test "the same parts come first among the steps sideways, and have the caution even when alone" {
   tab = open_tab("/?at=本")
   expect tab.texts(css(".step-sideways h3"))
-    == ["The same parts, placed differently", "A different second layer"]
-  expect glyphs_in(tab, ".step-sideways") == "未末禾東束"
+    == ["The same parts, placed differently", "A different first layer", "A different second layer"]
+  expect glyphs_in(tab, ".step-sideways") == "未末来禾東束"
   expect tab.texts(css(".step-sideways hgroup p"))
     == ["Characters that differ in just one place, or have the same parts placed differently."]
   tab.store(:local, "characters", "木\n一\n本 | overlay 木一\n未 | stack 一木")

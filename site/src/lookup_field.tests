@@ -33,3 +33,11 @@ test "a meaning is found as the page shows it, and a common reading leaves nobod
   tab.type(field, "shō")
   expect glyphs_in(tab, ".option").contains("照")
 }
+
+test "the commonest characters in manga are offered by a reading or a meaning" {
+  tab = open_tab("/")
+  tab.type(field, "ore")
+  expect glyphs_in(tab, ".option").starts_with("俺")
+  tab.type(field, "laugh")
+  expect glyphs_in(tab, ".option").starts_with("笑")
+}

@@ -30,7 +30,7 @@ fn part_cards(tab: BrowserTab) -> List<Text> {
 test "a misread piece leads to the right character, which isn't said to be found until it is" {
   tab = open_tab("/")
   pin_all(tab, "礻刀", places: ["Left"])
-  expect offered(tab) == ["Try 衤 for 礻", "1 new", "Take out 礻", "17 new", "Take out 刀", "5 new"]
+  expect offered(tab) == ["Try 衤 for 礻", "1 new", "Take out 礻", "18 new", "Take out 刀", "5 new"]
   expect shown_for(tab, 1) == "初" and shown_for(tab, 3) == "社祈神祝視"
   expect tab.count(css(".near-misses .caution")) == 1
   tab.click(css(".near-misses ul:first-of-type a"))
@@ -46,7 +46,7 @@ test "a misread piece leads to the right character, which isn't said to be found
 test "a swap is offered beside candidates, and one that has both shapes isn't new" {
   tab = open_tab("/")
   tab.click("Pin 口")
-  expect tab.texts(css(".count")) == ["97 candidates"]
+  expect tab.texts(css(".count")) == ["98 candidates"]
   expect offered(tab) == ["Try 囗 for 口", "5 new"] and shown_for(tab, 1) == "四困因囚国"
   tab.click("Try 囗 for 口")
   expect glyphs_in(tab, ".candidates").chars.list().sorted()

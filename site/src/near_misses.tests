@@ -20,8 +20,13 @@ fn gained(pins: [Pin], index: Int) -> Text {
 
 test "a misread piece is swapped for its partner, in the same position" {
   pins = [at('礻', :left), at('刀', :anywhere)]
-  expect offered(pins) == ["Try 衤 for 礻: 1", "Take out 礻: 17", "Take out 刀: 5"]
+  expect offered(pins) == ["Try 衤 for 礻: 1", "Take out 礻: 18", "Take out 刀: 5"]
   expect gained(pins, 0) == "初" and gained(pins, 2) == "社祈神祝視"
+}
+
+test "後 is a near miss for a reader who took its 彳 for 亻" {
+  pins = [at('亻', :left), at('幺', :anywhere)]
+  expect offered(pins)[0] == "Try 彳 for 亻: 1" and gained(pins, 0) == "後"
 }
 
 test "only swaps are offered while there are candidates, and they count only what's new" {
@@ -42,7 +47,7 @@ test "a position is doubted before a pin, and a lone pin isn't taken out" {
 }
 
 test "pins are taken out in their order, and a partner's partner isn't tried" {
-  expect offered(anywhere("寺寸")) == ["Take out 寺: 14", "Take out 寸: 8"]
+  expect offered(anywhere("寺寸")) == ["Take out 寺: 15", "Take out 寸: 8"]
   expect offered(anywhere("厂皮")) == ["Take out 厂: 5", "Take out 皮: 8"]
   expect offered(anywhere("木木田儿厶厂")) == ["Try 广 for 厂: 1", "Take out 厂: 1"]
 }

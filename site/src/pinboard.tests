@@ -120,8 +120,8 @@ test "a deep piece is pinned by its place in the whole character, which it then 
 
 test "a part that only one character has is offered from the start, and finds it" {
   tab = open_tab("/")
-  tab.click("Pin ヨ")
-  expect glyphs_in(tab, ".candidates") == "雪"
+  tab.click("Pin 气")
+  expect glyphs_in(tab, ".candidates") == "気"
 }
 
 test "before anything is pinned, a shape is offered just when it would find some other character" {

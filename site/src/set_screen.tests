@@ -18,7 +18,7 @@ test "a file replaces the set once that's confirmed, and downloads as it was" {
   expect tab.is_disabled("Reset")
   open_file(tab, small_set)
   tab.click("Cancel")
-  expect size_shown(tab) == "508 characters and 62 other parts"
+  expect size_shown(tab) == "520 characters and 66 other parts"
   open_file(tab, small_set)
   tab.click("Use the file")
   expect size_shown(tab) == "2 characters and 1 other part" and glyphs_in(tab, "tbody") == "林⺍木"
@@ -47,7 +47,7 @@ test "a reset brings back the starter set, and leaves the study list" {
   tab.click("Reset")
   tab.click("Go back")
   tab.reload()
-  expect size_shown(tab) == "508 characters and 62 other parts" and tab.is_disabled("Reset")
+  expect size_shown(tab) == "520 characters and 66 other parts" and tab.is_disabled("Reset")
   expect tab.count(css(".alert")) == 0 and tab.texts(css("nav .badge")) == ["1"]
 }
 

@@ -78,6 +78,15 @@ test "目 is in 首" {
   expect found([('目', :bottom)]).has('首')
 }
 
+test "the commonest characters in manga are found by their pieces" {
+  expect_found([('亻', :left), ('大', :anywhere)], "俺")
+  expect_found([('夕', :anywhere), ('匕', :anywhere)], "死")
+  expect_found([('土', :top), ('儿', :bottom)], "先")
+  expect_found([('メ', :anywhere)], "気殺")
+  expect_found([('メ', :bottom)], "気")
+  expect_found([('亻', :left), ('幺', :anywhere)], "")
+}
+
 // A search goes by nothing but a character's pieces and the links, so this covers any pins at all.
 test "every piece and link of the first starter is still there, in the same place" {
   (first, now) = (read_set(first_starter_text).atlas, starter_set().atlas)

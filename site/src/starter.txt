@@ -67,7 +67,11 @@
 *丶 | | dot
 *丨 | | upright stroke
 *ノ | | slash
+*メ | | crossed slashes
+*气 | | steam
 *禾 | overlay 木ノ | grain stalk
+*尹 | overlay ヨノ | rake and slash
+*⺧ | overlay 土ノ | cow top
 *殳 | stack 几又 | club
 *厤 | roof 厂林 | cliff woods
 *曼 | stack3 日罒又 | netted sun
@@ -540,6 +544,20 @@
 銀 | beside 金艮 | silver | GIN
 針 | beside 金十 | needle | SHIN, hari
 鐘 | beside 金童 | bell | SHŌ, kane
+
+# Some of the commonest in manga.
+気 | hook 气メ | spirit, mood | KI, KE
+俺 | two_right 亻大电 | I, me (rough) | ore
+君 | roof 尹口 | you, lord | KUN, kimi
+死 | two_below 一夕匕 | death, die | SHI, shinu
+殺 | two_left メ木殳 | kill | SATSU, korosu
+行 | two_right 彳一丁 | go | KŌ, iku
+来 | overlay 米一 | come | RAI, kuru
+先 | stack ⺧儿 | ahead, previous | SEN, saki
+前 | two_below 䒑月刂 | before, front | ZEN, mae
+後 | two_right 彳幺夂 | after, behind | GO, ato
+対 | beside 文寸 | opposite, versus | TAI, TSUI
+笑 | stack3 ⺮ノ大 | laugh, smile | SHŌ, warau
 
 # The rest.
 示 | stack 二小 | show | JI, shimesu

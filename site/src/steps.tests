@@ -72,9 +72,16 @@ test "stepping sideways changes one part" {
   expect steps_from('木').is_empty()
 }
 
+test "行 and 後 share the whole left of 待" {
+  expect steps_from('待').has("A different right: 彼行後")
+}
+
 test "characters with the very same parts go first, and don't differ by one" {
-  expect steps_from('本')
-    == ["The same parts, placed differently: 未末", "A different second layer: 禾東束"]
+  expect steps_from('本') == [
+    "The same parts, placed differently: 未末",
+    "A different first layer: 来",
+    "A different second layer: 禾東束",
+  ]
   expect steps_from('犬')[0] == "The same parts, placed differently: 太"
   expect steps_from('玉')[0] == "The same parts, placed differently: 主"
   expect not steps_from('林').any(line => line.starts_with("The same parts"))

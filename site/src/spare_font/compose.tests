@@ -10,6 +10,14 @@ test "every shape in the starter set can be drawn, inside its square" {
   }
 }
 
+// Laying one part over the other would give a blot, and not the character.
+test "a starter shape whose parts are drawn through each other has strokes of its own" {
+  drawings = read_drawings()
+  for glyph, shape in starter_set().atlas.shapes {
+    if shape.layout == :overlay { expect drawings.plain.has(glyph) }
+  }
+}
+
 test "a new character is drawn from its parts, if those can be" {
   atlas = read_set("木\n口\n凸\n杏 | stack 木口\n㭐 | beside 木凸").atlas
   apricot = draw(atlas, read_drawings(), '杏') else panic("both parts have drawings")

@@ -141,6 +141,10 @@
 丶 4042 6058
 丨 5005 5095
 ノ 8010 ~6470 1492
+メ 7810 ~6268 1290, 2432 ~5652 8482
+气 3004 ~2426 0842, 2618 8818, 2635 7835, 1252 7452 ~7484 8894 9576
+尹 1612 8012 8058, 0435 9635, 1458 8058, 4412 ~4674 0894
+⺧ 3018 ~2440 1056, 2640 8440, 5214 5272, 0572 9572
 千 8208 ~5218 1620, 0650 9450, 5016 5095
 禾 8006 ~5215 1617, 0638 9438, 5014 5095, 4839 ~3268 0583, 5239 ~6868 9583
 中 1228 1270, 1228 8828 8870, 1265 8865, 丨
@@ -187,6 +191,12 @@
 全 5005 ~3430 0543, 5005 ~6630 9543, 2442 7642, 1865 8265, 5042 5090, 0890 9290
 食 5004 ~3426 0537, 5004 ~6626 9537, 5022 5035, 2636 2693 5086, 2636 7436 7465, 2650 7450, 2665 7465, 4865 ~6488 9295, 8468 6679
 名 4404 ~3226 1038, 3817 8017 ~6258 0672, 2834 4448, 3659 3695, 3659 8659 8695, 3689 8689
+来 1220 8820, 2630 3446, 7430 6646, 0654 9454, 丨, 4855 ~3278 0589, 5255 ~6878 9589
+先 2808 ~2226 1040, 2426 8426, 5204 5251, 0551 9551, 3651 ~3686 0694, 6251 6283 ~6292 7092 9192 9476
+死 0612 9412, 3213 ~2440 0658, 2634 5034 ~4478 0894, 1852 3666, 9034 ~8048 6456, 6413 6482 ~6491 7291 9191 9475
+行 3406 ~2422 0632, 3632 ~2452 0464, 2350 2395, 4816 9016, 4244 9644, 7644 7692 5890
+前 2804 3620, 7204 6420, 0522 9522, 1436 1495, 1436 4636 4693 3591, 1454 4654, 1472 4672, 6438 6476, 8634 8693 7291
+笑 2404 ~1820 0630, 2015 4815, 3018 3630, 6404 ~5820 4830, 6015 9415, 7218 7830, 8036 ~5044 1646, 0664 9464, 5044 ~5086 0695, 5166 ~6288 9495
 四 1016 1090, 1016 9016 9090, 1083 9083, 3816 ~4054 2066, 6016 6054 ~6061 6761 9061
 
 囗:22217878 囗
@@ -197,6 +207,8 @@
 尸:26439494 尸
 辶:36069277 辶
 勹:22427074 勹
+气:10586696 气
+尹:34589098 1809 8009 8047, 0428 9628, 1647 8047, 4409 ~4062 0480
 ナ:34469294 ナ
 耂:28548895 耂
 丁:08305878 0514 9514, 7814 7892 6090
