@@ -5,6 +5,8 @@ import ./atlas {
 }
 import ./pairs { Pairs }
 
+part update
+
 // A set is saved with one entry to a line and bars between the fields, so no field may hold either.
 pub type Words = Text where not it.has('|') and not it.has('\n')
 
@@ -26,6 +28,7 @@ pub type Refusal =
   | out_of_date(glyph: Char)
   | paired_with_itself(glyph: Char)
   | unknown_partner(glyph: Char, other: Char)
+  | update_out_of_date
 
 pub type Characters {
   pub readonly atlas: Atlas,

@@ -146,6 +146,7 @@ pub fn explain_refusal(refusal: Refusal) -> Problem {
     :paired_with_itself(glyph) => "{glyph} can't be paired with itself."
     :unknown_partner(glyph, other) =>
       "{glyph} is paired with {other}, which isn't in the set. Add that first."
+    :update_out_of_date => "Another tab has changed what there is to update."
   }
 
   Problem { message, is_out_of_date: refusal is :out_of_date(_) }

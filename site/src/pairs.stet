@@ -46,6 +46,22 @@ pub fn Pairs.add(edit self, glyph: Char, others: Set<Char>) {
   }
 }
 
+pub fn Pairs.add_all(edit self, more: Pairs) {
+  for glyph, others in more.partners { @add(glyph, others) }
+}
+
+// Each pair that `others` lacks, once, with the lower code point first.
+pub fn Pairs.not_in(self, others: Pairs) -> Set<(Char, Char)> {
+  var lacking = Set<(Char, Char)>()
+  for a, partners in @partners {
+    for b in partners {
+      if a < b and not others.has(a, b) { lacking.add((a, b)) }
+    }
+  }
+
+  lacking
+}
+
 pub fn Pairs.remove_all_of(edit self, glyph: Char) {
   claim every a: Char {
     every b: Char { @has(a, b) == (old @has(a, b) and a != glyph and b != glyph) }
