@@ -200,7 +200,7 @@ neither. Saving an entry with only its pairs or words changed leaves the atlas's
 
 - A lookalike's tile can only be drawn inside the view that adds rule 6's caution (tiles.stet). The
   diagram under Step in has a sentence of its own.
-- Only seven functions write to the browser's storage, and app.stet names them.
+- Only eight functions write to the browser's storage, and app.stet names them.
 
 ### Only tested
 

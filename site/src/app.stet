@@ -23,12 +23,16 @@ const config = site.Config { base: "./" }
 claim before library.replace_with(_) { dialog.confirm returned true }
 claim before library.reset() { dialog.confirm returned true }
 
-// Nothing goes around them. The first four write the set, and the rest have slots of their own.
+// A saved set is never updated unless she agrees to it.
+claim before library.update(_) { dialog.confirm returned true }
+
+// Nothing goes around them. The first five write the set, and the rest have slots of their own.
 claim never uses Storage.set except [
   library.save,
   library.remove,
   library.replace_with,
   library.reset,
+  library.update,
   desk.change,
   practice.go_to_next,
   practice.set_hidden,

@@ -1,7 +1,7 @@
 // The set of characters that the page is using. Once it's been edited, the browser keeps its text.
 import storage
 import ./atlas { Flaw }
-import ./characters { Characters, Entry, Refusal }
+import ./characters { Characters, Entry, Refusal, Update }
 import ./draft { Problem, explain_flaw, explain_refusal }
 import ./set_file { read_set, write_set }
 import ./spare_font/install { install_spare_font }
@@ -27,6 +27,13 @@ pub fn save(entry: Entry, seen: Entry?) fails Problem { revise(set => set.save(e
 
 pub fn remove(seen: Entry) fails Problem { revise(set => set.remove(seen)) }
 
+pub fn update(seen: Update) fails Problem { revise(set => set.update(starter_set(), seen)) }
+
+// Fails as `update` would, and saves nothing.
+pub fn rehearse_update(seen: Update) fails Problem {
+  _ = changed(@set, set => set.update(starter_set(), seen))
+}
+
 fn revise(make_change: pure fn(edit Characters) fails Flaw | Refusal) fails Problem {
   // The edit would be made to the starter, and saved over her own set.
   @saved.read_again()
@@ -36,17 +43,21 @@ fn revise(make_change: pure fn(edit Characters) fails Flaw | Refusal) fails Prob
     }
   }
 
-  @saved.change(text => {
-    var newest = set_in(text)
-    make_change(edit newest) catch e {
-      match e {
-        Flaw(flaw) => fail explain_flaw(flaw)
-        Refusal(refusal) => fail explain_refusal(refusal)
-      }
-    }
+  @saved.change(text => text = write_set(changed(set_in(text), make_change)))
+}
 
-    text = write_set(newest)
-  })
+fn changed(
+  take characters: Characters,
+  make_change: pure fn(edit Characters) fails Flaw | Refusal,
+) -> Characters fails Problem {
+  make_change(edit characters) catch e {
+    match e {
+      Flaw(flaw) => fail explain_flaw(flaw)
+      Refusal(refusal) => fail explain_refusal(refusal)
+    }
+  }
+
+  characters
 }
 
 // A saved set that can't be read is given as it is, so that she can mend it.

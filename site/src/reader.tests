@@ -2,6 +2,8 @@
 import test_tabs { BrowserTab, css }
 import ./spare_font/install { Fonts }
 
+pub const first_starter_text: Str = embed "first_starter.txt"
+
 pub data FullFonts {}
 
 pub FullFonts is Fonts {
@@ -12,3 +14,10 @@ pub FullFonts is Fonts {
 pub fn glyphs_in(tab: BrowserTab, selector: Str) -> Text {
   tab.texts(css("{selector} .kanji")).join("")
 }
+
+pub fn open_file(tab: BrowserTab, text: Str) {
+  tab.add_file("set.txt", "text/plain", text.bytes)
+  tab.type("Open a file", "set.txt")
+}
+
+pub fn size_shown(tab: BrowserTab) -> Text { tab.texts(css("hgroup p"))[0].cut('.').0 }

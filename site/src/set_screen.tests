@@ -1,17 +1,10 @@
 import test_tabs { BrowserTab, css, open_tab }
-import ./reader { FullFonts, glyphs_in }
+import ./reader { FullFonts, glyphs_in, open_file, size_shown }
 import ./spare_font/install { Fonts }
 
 with test_tabs, Fonts = FullFonts {}
 
 const small_set = "木 |  | tree\n*⺍ |  |  |  | 木\n林 | beside 木木 | woods | RIN\n"
-
-fn open_file(tab: BrowserTab, text: Str) {
-  tab.add_file("set.txt", "text/plain", text.bytes)
-  tab.type("Open a file", "set.txt")
-}
-
-fn size_shown(tab: BrowserTab) -> Text { tab.texts(css("hgroup p"))[0].cut('.').0 }
 
 test "a file replaces the set once that's confirmed, and downloads as it was" {
   tab = open_tab("/?screen=set")

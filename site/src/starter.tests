@@ -1,8 +1,7 @@
 import ./places { Place }
+import ./reader { first_starter_text }
 import ./search { Pin, search }
 import ./set_file { write_set }
-
-const first_starter_text: Str = embed "first_starter.txt"
 
 test "the starter set is sound, and survives being saved" {
   set = read_set(starter_text)

@@ -1,0 +1,191 @@
+import test_tabs { BrowserTab, css, open_tab }
+import ./reader { FullFonts, first_starter_text, glyphs_in, open_file, size_shown }
+import ./spare_font/install { Fonts }
+
+with test_tabs, Fonts = FullFonts {}
+
+const button = "Update from the starter"
+
+fn open_with(saved_set: Str) -> BrowserTab {
+  tab = open_tab("/?screen=set")
+  tab.store(:local, "characters", saved_set)
+  tab.reload()
+  tab
+}
+
+// Presses the button, and leaves its question open.
+fn question(tab: BrowserTab) -> Text {
+  tab.click("Edit the set")
+  tab.click(button)
+  tab.texts(css("dialog h2"))[0]
+}
+
+fn count_shown(tab: BrowserTab) -> Text {
+  tab.click("Explore")
+  tab.texts(css(".count"))[0]
+}
+
+fn pin(tab: BrowserTab, glyph: Char) {
+  tab.visit("/?at={glyph}")
+  tab.click("Pin this shape")
+}
+
+fn open_form(tab: BrowserTab, glyph: Char) {
+  tab.visit("/?at={glyph}")
+  tab.click("Edit this entry")
+}
+
+fn downloaded_lines(tab: BrowserTab) -> List<Text> {
+  tab.click("Edit the set")
+  tab.click("Download")
+  file = tab.downloads().last() else panic("Download gives a file")
+  file.body.utf8_lossy().lines()[1..].map(line => Text(line))
+}
+
+test "with nothing saved there's nothing to update" {
+  tab = open_tab("/?screen=set")
+  expect size_shown(tab) == "520 characters and 66 other parts" and tab.is_disabled(button)
+}
+
+test "the first starter is brought up to date by a yes, and by nothing else" {
+  set_time_limit(2m)
+  tab = open_with(first_starter_text)
+  pin(tab, '灬')
+  tab.click("Pin 1: Bottom")
+  expect count_shown(tab) == "10 candidates"
+  expect question(tab) == "Add 19 entries, take 6 apart and add 15 pairs?"
+  tab.click("Cancel")
+  tab.click(button)
+  tab.press("escape")
+  expect count_shown(tab) == "10 candidates"
+  expect tab.stored(:local, "characters") == first_starter_text
+
+  _ = question(tab)
+  tab.click("Update")
+  expect tab.is_visible("The set is updated.") and tab.is_disabled(button)
+  tab.reload()
+  expect size_shown(tab) == "520 characters and 66 other parts" and tab.is_disabled(button)
+  expect count_shown(tab) == "15 candidates" and glyphs_in(tab, ".candidates").contains("鳥")
+  tab.visit("/?at=鳥")
+  expect tab.has_text(css(".note"), "dots aren't fire")
+  tab.click("Clear pins")
+  for glyph in "礻刀".chars { pin(tab, glyph) }
+  tab.click("Pin 1: Left")
+  expect tab.is_visible("Try 衤 for 礻")
+}
+
+test "her own edits leave nothing to update, and outlast an update of what she deleted" {
+  set_time_limit(2m)
+  tab = open_tab("/")
+  open_form(tab, '木')
+  tab.type("Meaning", "wood")
+  tab.click("Save")
+  open_form(tab, '森')
+  tab.type("Layout", "One over two")
+  for slot in ["bottom left", "bottom right"] { tab.type("The {slot} part", "木") }
+  tab.click("Save")
+  tab.visit("/?at=杏")
+  tab.click("Add it to the set")
+  tab.type("Layout", "One over another")
+  tab.type("The top part", "木")
+  tab.type("The bottom part", "口")
+  tab.click("Save")
+  open_form(tab, '工')
+  tab.type("Easily mistaken for", "土")
+  tab.press("enter")
+  tab.click("Save")
+  edited = downloaded_lines(tab)
+  expect tab.is_disabled(button)
+
+  for glyph in "末笑".chars {
+    open_form(tab, glyph)
+    tab.click("Delete")
+  }
+
+  open_form(tab, '人')
+  tab.click("Remove: 入")
+  tab.click("Save")
+  expect question(tab) == "Add 2 entries and add 2 pairs?"
+  tab.click("Update")
+  lines = downloaded_lines(tab)
+  expect lines.sorted() == edited.sorted()
+  expect lines.last_items(3).map(line => Text(line.cut(' ').0)) == ["杏", "末", "笑"]
+  for line in [
+    "木 |  | wood | MOKU, ki",
+    "森 | two_below 木木木 | forest | SHIN, mori",
+    "杏 | stack 木口",
+    "工 |  | craft | KŌ |  |  | 土",
+  ] {
+    expect lines.has(line)
+  }
+
+  for (glyph, partner) in [('未', "末"), ('人', "入")] {
+    tab.visit("/?at={glyph}")
+    expect glyphs_in(tab, ".partners") == partner
+  }
+}
+
+const four_lines = """
+  木 | | wood
+  林 | | grove | | | Seen on a sign.
+  口 | | mouth
+  杏 | stack 木口 | apricot
+  """
+
+test "a small file gains the whole starter after its own entries, and the notebook is left alone" {
+  tab = open_tab("/?screen=set")
+  open_file(tab, four_lines)
+  tab.click("Use the file")
+  tab.visit("/?at=杏")
+  tab.click("Keep for study")
+  for _ in 0..2 { pin(tab, '木') }
+  expect count_shown(tab) == "0 candidates"
+  notebook = tab.stored(:local, "notebook")
+  expect question(tab) == "Add 583 entries, take 1 apart and add 15 pairs?"
+  tab.click("Update")
+  expect count_shown(tab) == "10 candidates" and tab.stored(:local, "notebook") == notebook
+  tab.click("Study list")
+  expect glyphs_in(tab, ".kept") == "杏"
+  expect downloaded_lines(tab).first_items(5) == [
+    "木 |  | wood",
+    "林 | beside 木木 | grove |  |  | Seen on a sign.",
+    "口 |  | mouth |  |  |  | 囗",
+    "杏 | stack 木口 | apricot",
+    "*亻 |  | standing person |  | 人 |  | 彳",
+  ]
+}
+
+test "the question leaves out each count of zero" {
+  questions = List.filled_by(7, index => {
+    (added, taken_apart, paired) = ((index + 1) % 2, (index + 1) / 2 % 2, (index + 1) / 4)
+    question_about(Update {
+      added: List.filled(added, '木'),
+      taken_apart: List.filled(taken_apart, '林'),
+      pairs: Set.of(List.filled(paired, ('人', '入'))),
+    })
+  })
+
+  expect questions == [
+    "Add 1 entry?",
+    "Take 1 apart?",
+    "Add 1 entry and take 1 apart?",
+    "Add 1 pair?",
+    "Add 1 entry and add 1 pair?",
+    "Take 1 apart and add 1 pair?",
+    "Add 1 entry, take 1 apart and add 1 pair?",
+  ]
+}
+
+test "an update that would break the set is refused before it asks, until she mends the clash" {
+  clashing = "一\n林\n木 | overlay 林一"
+  tab = open_with(clashing)
+  tab.click(button)
+  expect tab.is_visible(
+    "Your breakdowns and the starter's clash, so nothing was changed. 林 would be inside itself."
+  )
+  expect tab.count(css("dialog")) == 0 and tab.stored(:local, "characters") == clashing
+  tab.click("Edit 木")
+  tab.type("Layout", "One piece")
+  tab.click("Save")
+  expect question(tab) == "Add 583 entries, take 1 apart and add 15 pairs?"
+}
