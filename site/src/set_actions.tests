@@ -189,3 +189,99 @@ test "an update that would break the set is refused before it asks, until she me
   tab.click("Save")
   expect question(tab) == "Add 583 entries, take 1 apart and add 15 pairs?"
 }
+
+test "a yes keeps what another tab wrote while the question was open" {
+  (first, second) = (open_with(four_lines), open_tab("/"))
+  _ = question(first)
+  open_form(second, '林')
+  second.type("Note", "Seen twice.")
+  second.click("Save")
+  first.click("Update")
+  expect downloaded_lines(second)[1] == "林 | beside 木木 | grove |  |  | Seen twice."
+  expect first.is_disabled(button) and second.is_disabled(button)
+}
+
+type Interruption = delete | swap_an_entry | update | reset
+
+test "a yes changes nothing if another tab has changed what the question counted" {
+  set_time_limit(2m)
+  (first, second) = (open_with(four_lines), open_tab("/?screen=set"))
+  _ = question(first)
+  match each(Interruption.all) {
+    :delete => {
+      second.click("Edit 林")
+      second.click("Delete")
+    }
+    // The counts are as they were, but not the entries behind them.
+    :swap_an_entry => first.store(:local, "characters", four_lines.replace("口", "日"))
+    :update => {
+      second.click(button)
+      second.click("Update")
+    }
+    :reset => {
+      second.click("Reset")
+      second.click("Go back")
+    }
+  }
+
+  saved = first.stored(:local, "characters")
+  first.click("Update")
+  expect first.is_visible("Nothing was changed. Another tab has changed what there is to update.")
+  expect first.stored(:local, "characters") == saved and not first.is_visible("The set is updated.")
+}
+
+test "a yes doesn't save over a set that another tab has damaged, or made to clash" {
+  (written, reason) = each(
+    ("林 | beside 木", "couldn't be read"),
+    (four_lines.replace("木 | |", "木 | overlay 林口 |"), "林 would be inside itself."),
+  )
+
+  tab = open_with(four_lines)
+  _ = question(tab)
+  tab.store(:local, "characters", written)
+  tab.click("Update")
+  expect tab.has_text(css("[data-kind=error]"), reason)
+    and tab.stored(:local, "characters") == written
+}
+
+test "a form that was open during an update takes in its parts and pairs, and doesn't undo them" {
+  (first, second) = (open_with("未 | | not yet"), open_tab("/"))
+  open_form(second, '未')
+  second.type("Readings", "mada")
+  _ = question(first)
+  first.click("Update")
+  second.click("Save")
+  second.click("Save")
+  expect second.texts(css(".readings")) == ["mada"] and glyphs_in(second, ".branches") == "木一"
+  expect first.is_disabled(button)
+}
+
+test "an update that the browser won't save says so, and keeps edits that weren't saved either" {
+  tab = open_with(four_lines)
+  tab.set_storage_full(true)
+  tab.click("Edit 木")
+  tab.type("Meaning", "timber")
+  tab.click("Save")
+  _ = question(tab)
+  tab.click("Update")
+  expect tab.is_visible("Your latest edits to the set aren't saved. Download it to keep them.")
+  expect not tab.is_visible("The set is updated.")
+  lines = downloaded_lines(tab)
+  expect lines.size == 587 and lines[0] == "木 |  | timber"
+}
+
+test "the five buttons and the question fit a phone" {
+  tab = open_with(four_lines)
+  tab.resize(390, 800)
+  for label in ["Download", "Open a file", button, "Reset", "Add a character"] {
+    box = tab.bounding_box(css("main header .row > *", text: label))
+    expect box.x >= 0.0 and box.x + box.width <= 390.0
+  }
+
+  expect not tab.overflows_horizontally(css("html"))
+  tab.click(button)
+  box = tab.bounding_box(css("dialog"))
+  expect box.x >= 0.0
+    and box.x + box.width <= 390.0
+    and not tab.overflows_horizontally(css("dialog"))
+}
