@@ -111,3 +111,28 @@ proof fn no_route_is_new(
     no_route_is_new(before, after, whole, route[..route.size - 1])
   }
 }
+
+// Every shape is still there with its link and its star, and only one that had no parts has new
+// ones.
+pub spec fn only_gains(before: Map<Char, Shape>, after: Map<Char, Shape>) -> Bool {
+  every glyph, shape in before {
+    after.get(glyph) is some(now)
+      and now.variant_of == shape.variant_of
+      and now.is_only_a_part == shape.is_only_a_part
+      and (shape.layout == :whole or now == shape)
+  }
+}
+
+pub proof fn no_route_is_lost(
+  before: Map<Char, Shape>,
+  after: Map<Char, Shape>,
+  whole: Char,
+  route: [Slot],
+) {
+  require only_gains(before, after)
+  claim if glyph_at(before, whole, route) is some(glyph) { glyph_at(after, whole, route) == glyph }
+
+  if route.size > 0 {
+    no_route_is_lost(before, after, whole, route[..route.size - 1])
+  }
+}

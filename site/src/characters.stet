@@ -4,6 +4,7 @@ import ./atlas {
   Atlas, Flaw, Shape, adds_no_parts, is_sound, sound_if_it_adds_no_parts, take_apart,
 }
 import ./pairs { Pairs }
+import ./search { Pin, is_candidate, still_found_if_it_only_gains }
 
 part update
 

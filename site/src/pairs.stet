@@ -47,15 +47,48 @@ pub fn Pairs.add(edit self, glyph: Char, others: Set<Char>) {
 }
 
 pub fn Pairs.add_all(edit self, more: Pairs) {
-  for glyph, others in more.partners { @add(glyph, others) }
+  claim every a: Char {
+    every b: Char { @has(a, b) == (old @has(a, b) or more.has(a, b)) }
+  }
+
+  for glyph, others in more.partners {
+    invariant every a: Char {
+      every b: Char {
+        @has(a, b) == (old @has(a, b) or (more.has(a, b) and not (_rest.has(a) and _rest.has(b))))
+      }
+    }
+
+    @add(glyph, others)
+  }
 }
 
 // Each pair that `others` lacks, once, with the lower code point first.
 pub fn Pairs.not_in(self, others: Pairs) -> Set<(Char, Char)> {
+  claim every a: Char {
+    every b: Char {
+      result.has((a, b)) == (a < b and @has(a, b) and not others.has(a, b))
+    }
+  }
+
   var lacking = Set<(Char, Char)>()
-  for a, partners in @partners {
-    for b in partners {
-      if a < b and not others.has(a, b) { lacking.add((a, b)) }
+  for glyph, partners in @partners {
+    invariant every a: Char {
+      every b: Char {
+        lacking.has((a, b)) == (not _rest.has(a) and a < b and @has(a, b) and not others.has(a, b))
+      }
+    }
+
+    spec before = lacking
+    for partner in partners {
+      invariant every a: Char {
+        every b: Char {
+          is_done = a == glyph and partners.has(b) and not _rest.has(b)
+          lacking.has((a, b))
+            == (before.has((a, b)) or (is_done and a < b and not others.has(a, b)))
+        }
+      }
+
+      if glyph < partner and not others.has(glyph, partner) { lacking.add((glyph, partner)) }
     }
   }
 

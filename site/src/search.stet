@@ -1,6 +1,6 @@
 // Finds the characters that have all of the parts that a reader has pinned.
 import json { Json }
-import ./atlas { Atlas, Piece, glyph_at, repeats_are_separate }
+import ./atlas { Atlas, Piece, glyph_at, no_route_is_lost, only_gains, repeats_are_separate }
 import ./places { Place, Route, is_at, is_within, overlap }
 
 part search_rules

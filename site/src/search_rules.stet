@@ -79,6 +79,22 @@ pub proof fn a_pin_only_narrows(atlas: Atlas, pins: [Pin], pin: Pin, glyph: Char
   }
 }
 
+// Adding shapes, or taking apart some that were in one piece, never loses a candidate.
+pub proof fn still_found_if_it_only_gains(before: Atlas, after: Atlas) {
+  require only_gains(before.shapes, after.shapes)
+  claim every pins: List<Pin> {
+    every glyph: Char {
+      if is_candidate(before, pins, glyph) { is_candidate(after, pins, glyph) }
+    }
+  }
+
+  prove every whole, _ in before.shapes {
+    every piece in before.pieces_of(whole) { after.pieces_of(whole).has(piece) }
+  } by {
+    no_route_is_lost(before.shapes, after.shapes, whole, piece.route)
+  }
+}
+
 proof fn a_next_part_fits_a_piece(atlas: Atlas, pins: [Pin], part: Char, whole: Char) {
   claim if remains(atlas, pins, part, whole) {
     any piece in atlas.pieces_of(whole) {
