@@ -181,9 +181,20 @@ neither. Saving an entry with only its pairs or words changed leaves the atlas's
   it's refused. Saving adds or removes a pair only where the entry differs from the one she saw.
 - A form that catches up takes each pair that has changed in the set, and leaves the others as she has
   them. That it catches up after each refusal that calls for it is only tested.
-- No handler on any screen replaces or resets the set unless it asked a question and got a yes. This
-  assumes Stet's experimental model of a page. What the question says is only tested, and so is that
+- No handler on any screen replaces, resets or updates the set unless it asked a question and got a yes.
+  This assumes Stet's experimental model of a page. What the question says is only tested, and so is that
   storing a single edit, which needs no yes, keeps the rest of the set and leaves a damaged one alone.
+
+**Updating,** from any starter (update.stet, pairs.stet)
+
+- Every entry keeps its meaning, readings, link, pairs and whether it's only a part, and its note and its
+  breakdown if it had them. Any pins that found a character still find it.
+- What's counted is just the entries that the set lacks, those that it leaves in one piece and the starter
+  takes apart, and the pairs that it lacks, once each. That the question shows those counts, and that a yes
+  passes on what was counted, is only tested.
+- An update makes just those changes, as rule 18 gives them, and then there's nothing left to update.
+- It succeeds just when what was counted is still what there is to do, and the set would still be sound. If
+  it's refused, nothing changes. Which character a refusal names is only tested.
 
 **The study list** (notebook.stet)
 
@@ -212,7 +223,7 @@ The proofs stop at plain values, so none covers what's drawn, or how the set is 
   screen, and names each place that needs none. Nicknames' quotes and the notes are tested too.
 - The text format, and that a sound file is accepted. Runs of edits are compared with a plain list,
   through the saved text, and every character that the form accepts is read back.
-- Storage, Undo, and two tabs at once.
+- Storage, Undo, and two tabs at once. That an update leaves the pins and the study list alone.
 - That a near miss which she keeps has no pins noted, and when "Allow any position" is offered.
 - Rule 17, in Chromium. Of the starter's diagrams, the test draws one for each width that they can have.
 - That the starter has every piece and link of the first one, which first_starter.txt records.
@@ -220,7 +231,8 @@ The proofs stop at plain values, so none covers what's drawn, or how the set is 
   sideways, which of two main positions a pin button prefers, the words of each heading and refusal,
   the practice panel and the spare font.
 
-The positions, the search, the near misses and two tabs' edits to pairs are also compared with plain models.
+The positions, the search, the near misses, updates and two tabs' edits to pairs are also compared with
+plain models.
 
 ### Not checked
 
