@@ -1,5 +1,6 @@
 import test_tabs { BrowserTab, css, open_tab }
 import ./reader { FullFonts, first_starter_text, glyphs_in, open_file, size_shown }
+import ./set_file { write_set }
 import ./spare_font/install { Fonts }
 
 with test_tabs, Fonts = FullFonts {}
@@ -153,6 +154,23 @@ test "a small file gains the whole starter after its own entries, and the notebo
     "杏 | stack 木口 | apricot",
     "*亻 |  | standing person |  | 人 |  | 彳",
   ]
+}
+
+test "one entry, one breakdown or one pair is enough to offer an update" {
+  (text, replacement, asked) = each(
+    ("\n笑 | stack3", "\n# 笑 | stack3", "Add 1 entry?"),
+    ("\n笑 | stack3 ⺮ノ大", "\n笑 |", "Take 1 apart?"),
+    (
+      "\n*广 |  | dotted cliff |  |  |  | 厂疒\n*厂 |  | cliff |  |  |  | 广",
+      "\n*广\n*厂",
+      "Add 1 pair?",
+    ),
+  )
+
+  tab = open_with(write_set(starter_set()).replace(text, replacement))
+  expect question(tab) == asked
+  tab.click("Update")
+  expect tab.is_disabled(button)
 }
 
 test "the question leaves out each count of zero" {

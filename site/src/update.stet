@@ -5,6 +5,8 @@ part of characters
 pub data Update { added: List<Char>, taken_apart: List<Char>, pairs: Set<(Char, Char)> }
 
 pub fn Update.is_empty(self) -> Bool {
+  claim result == (@added.size + @taken_apart.size + @pairs.size == 0)
+
   @added.is_empty() and @taken_apart.is_empty() and @pairs.is_empty()
 }
 
