@@ -120,7 +120,9 @@ has only been tried in Chromium.
 
 ### Proved, for any set and any pins
 
-Each is about a call that returns. That the code never panics, and always ends, is only tested.
+The proofs cover the code that works out answers and makes changes. What's around that code is only tested:
+reading your clicks, typing and files, drawing the answers, and saving your work and reading it back. That
+the page never crashes or hangs is only tested too.
 
 **Pieces and positions** (atlas.stet, places.stet, position_rules.stet)
 
@@ -155,8 +157,8 @@ Each is about a call that returns. That the code never panics, and always ends, 
   parts first. No heading appears twice, no entry is listed twice, and none lists itself.
 - If one entry lists another sideways, that one lists it too, under the same heading.
 
-Searching and stepping can't depend on meanings or pairs, since they're given only an `Atlas`, which has
-neither. Saving an entry with only its pairs or words changed leaves the atlas's shapes as they were.
+Searching and stepping are never given meanings or pairs, so changing only an entry's words or pairs can't
+change what they find.
 
 **Near misses** (near_misses.stet, notebook.stet)
 
@@ -165,36 +167,38 @@ neither. Saving an entry with only its pairs or words changed leaves the atlas's
 - Each one lists exactly the characters that would be candidates after it and aren't now, once each. So
   no match is called a near miss. Their order is only tested.
 - Following one gives just the pins that it was counted for, if the pins are still the same. It changes
-  its own pin in place and no other, and changes nothing if that pin is no longer the one she saw.
+  its own pin in place and no other, and changes nothing if that pin is no longer the one you saw.
 
 **Editing** (atlas.stet, characters.stet, pairs.stet, draft.stet, app.stet)
 
-- In every set, each part and linked variant exists, no shape is linked to itself or inside itself,
-  and none has more than 24 pieces. Each pair works both ways, and joins two different shapes that exist.
-- A set that's made from a list of entries has just the pairs that either side names.
-- An entry is saved over or deleted only if it's still the one that the reader saw, and added only if
-  it isn't there. That the form passes on what she saw is only tested.
-- Given that, saving one succeeds just when the set would still be sound. So rewording one, or adding a
+- Every set is *sound*: each part and linked variant exists, no shape is linked to itself or inside itself,
+  none has more than 24 pieces, and each pair works both ways and joins two different shapes that exist.
+- In a set that you open, two shapes are paired just when either one's entry names the other.
+- Saving or deleting an entry is refused if it has changed since the form last read it. Adding one is
+  refused if it's there already.
+- Otherwise, saving succeeds just when the set would still be sound. So rewording an entry, or adding a
   shape with no parts, link or pair, isn't refused. Deleting one succeeds just when no other has it as a
   part or names it as a variant.
-- Either leaves the other entries as they were, but for their pairs with this one, and changes nothing if
-  it's refused. Saving adds or removes a pair only where the entry differs from the one she saw.
-- A form that catches up takes each pair that has changed in the set, and leaves the others as she has
-  them. That it catches up after each refusal that calls for it is only tested.
-- No handler on any screen replaces, resets or updates the set unless it asked a question and got a yes.
+- Saving or deleting leaves the other entries as they were, but for their pairs with this one, and changes
+  nothing if it's refused. Saving adds or removes only the pairs that you added or removed in the form.
+- When a form catches up with another tab (rule 7), it takes each pair that the other tab changed, and
+  leaves the rest as you have them. That it catches up whenever it should is only tested.
+- Catching up is proved for pairs alone, and saving again can undo the other tab's edit to anything else. A
+  field that you both changed gets your version. So do the layout and all the parts, if you changed any of
+  them, which breaks rule 7 (see REVIEWS.md).
+- Nothing on any screen replaces, resets or updates the set unless it asked a question and got a yes.
   This assumes Stet's experimental model of a page. What the question says is only tested, and so is that
   storing a single edit, which needs no yes, keeps the rest of the set and leaves a damaged one alone.
 
 **Updating,** from any starter (update.stet, pairs.stet)
 
-- Every entry keeps its meaning, readings, link, pairs and whether it's only a part, and its note and its
-  breakdown if it had them. Any pins that found a character still find it.
+- Every entry keeps its meaning, readings, link and pairs, and whether it's only a part. It keeps its note
+  and its breakdown too, if it had them. Any pins that found a character still find it.
 - What's counted is just the entries that the set lacks, those that it leaves in one piece and the starter
-  takes apart, and the pairs that it lacks, once each. That the question shows those counts, and that a yes
-  passes on what was counted, is only tested.
+  takes apart, and the pairs that it lacks, once each. That the question shows those counts is only tested.
 - An update makes just those changes, as rule 18 gives them, and then there's nothing left to update.
-- It succeeds just when what was counted is still what there is to do, and the set would still be sound. If
-  it's refused, nothing changes. Which character a refusal names is only tested.
+- It's refused just when the changes to make are no longer those that were counted, or would leave the set
+  unsound. Then nothing changes. Which character a refusal names is only tested.
 
 **The study list** (notebook.stet)
 
@@ -203,9 +207,11 @@ neither. Saving an entry with only its pairs or words changed leaves the atlas's
   linked forms on or off, leaves a card that's there as it was. Only moving a pin can turn a card's
   position into "anywhere". That just the position buttons move a pin is only tested.
 - A swap does to the list just what a new pin would, and the other two suggestions leave it alone.
-- A pin is moved or taken out just when it's still the one that the reader saw, and no other pin is.
-- Of the notebook's operations, only a removal takes anything off the list, and it takes just that one.
-- None of them changes any card but the one that it's about, and only those about pins change the pins.
+- Moving or taking out one pin works just when it's still the one that you saw, and changes no other pin.
+  "Clear pins", "Next word" and "Allow any position" act on all the pins, with no such check.
+- Only removing a card takes anything off the list, and it takes just that one. This doesn't cover a saved
+  list that can't be read (see Limits).
+- A change to one card leaves the other cards alone. Keeping, removing or restoring one leaves the pins alone.
 
 ### Checked by the compiler
 
@@ -215,21 +221,19 @@ neither. Saving an entry with only its pairs or words changed leaves the atlas's
 
 ### Only tested
 
-The proofs stop at plain values, so none covers what's drawn, or how the set is kept as text.
-
-- What the views pass to the proved functions, and how they show the answers. Before anything is
-  pinned, they don't offer a character that would lead only to itself.
+- That before anything is pinned, the page doesn't offer a character that would lead only to itself.
 - That no screen lists characters without the caution in some other way. The test goes over every
   screen, and names each place that needs none. Nicknames' quotes and the notes are tested too.
 - The text format, and that a sound file is accepted. Runs of edits are compared with a plain list,
   through the saved text, and every character that the form accepts is read back.
 - Storage, Undo, and two tabs at once. That an update leaves the pins and the study list alone.
-- That a near miss which she keeps has no pins noted, and when "Allow any position" is offered.
+- That a near miss which you keep has no pins noted, and when "Allow any position" is offered.
 - Rule 17, in Chromium. Of the starter's diagrams, the test draws one for each width that they can have.
 - That the starter has every piece and link of the first one, which first_starter.txt records.
 - That the lookup finds each entry by its names, the order of the tiles under Step out and Step
   sideways, which of two main positions a pin button prefers, the words of each heading and refusal,
-  the practice panel and the spare font.
+  and the practice panel.
+- That the spare font can draw every shape in the starter. It can't draw every edited one (see REVIEWS.md).
 
 The positions, the search, the near misses, updates and two tabs' edits to pairs are also compared with
 plain models.
