@@ -175,6 +175,69 @@ test "a form that was left open says so before it brings back a deleted characte
   expect second.texts(css(".meaning")) == ["forest"]
 }
 
+fn open_two_forms(glyph: Char) -> (BrowserTab, BrowserTab) {
+  (first, second) = (open_tab("/?at={glyph}"), open_tab("/?at={glyph}"))
+  first.click("Edit this entry")
+  second.click("Edit this entry")
+  (first, second)
+}
+
+// The entry as it's stored, as in ("stack 木林", "A note.").
+fn saved_build_and_note(tab: BrowserTab, glyph: Char) -> (Text, Text) {
+  entry = read_set(tab.stored(:local, "characters") else "").entry(glyph) else return ("", "")
+  parts = entry.shape.parts.map(part => "{part}").join("")
+  ("{entry.shape.layout.name} {parts}", entry.gloss.note)
+}
+
+fn choose_one_tree_over_two(tab: BrowserTab) {
+  tab.type("Layout", "One over two")
+  for slot in ["bottom left", "bottom right"] { tab.type("The {slot} part", "木") }
+}
+
+test "two tabs that change different parts both keep their work" {
+  (first, second) = open_two_forms('俺')
+  first.type("The left part", "人")
+  second.type("The bottom right part", "申")
+  second.click("Save")
+  first.click("Save")
+  expect first.texts(css("form .alert")) == [out_of_date.replace("森", "俺")]
+  expect ["left", "top right", "bottom right"].map(slot => first.value("The {slot} part"))
+    == ["人", "大", "申"]
+  first.click("Save")
+  expect saved_build_and_note(first, '俺').0 == "two_right 人大申"
+}
+
+test "a part that she typed for a layout which she then left is no change" {
+  (first, second) = open_two_forms('森')
+  first.type("Layout", "Three down")
+  first.type("The bottom part", "木")
+  first.type("Layout", "One over another")
+  first.type("Note", "Mine.")
+  choose_one_tree_over_two(second)
+  second.click("Save")
+  first.click("Save")
+  expect first.texts(css("form .alert")) == [out_of_date]
+  first.click("Save")
+  expect saved_build_and_note(first, '森') == ("two_below 木木木", "Mine.")
+}
+
+test "where both tabs changed a field, the refusal shows what her next Save would replace" {
+  (first, second) = open_two_forms('森')
+  first.type("The bottom part", "木")
+  first.type("Note", "Mine.")
+  choose_one_tree_over_two(second)
+  second.type("Note", "Seen in chapter 3.")
+  second.click("Save")
+  first.click("Save")
+  expect saved_build_and_note(first, '森') == ("two_below 木木木", "Seen in chapter 3.")
+  expect first.texts(css("form .alert li"))
+    == ["Layout and parts: One over two, 木 木 木", "Note: Seen in chapter 3."]
+  expect ["The top part", "The bottom part", "Note"].map(field => first.value(field))
+    == ["木", "木", "Mine."]
+  first.click("Save")
+  expect saved_build_and_note(first, '森') == ("stack 木木", "Mine.")
+}
+
 test "an entry is said to be saved only if it was" {
   tab = open_tab("/?at=森")
   tab.set_storage_full(true)
