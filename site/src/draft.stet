@@ -12,7 +12,7 @@ pub data EntryDraft {
   readings: Text = "",
   note: Text = "",
   layout: Layout = :beside,
-  parts: List<Text> = ["", "", ""],
+  parts: [Text; 3] = ["", "", ""],
   variant_of: Text = "",
   is_only_a_part: Bool = false,
   partners: Set<Text> = Set(),
@@ -30,12 +30,14 @@ pub fn EntryDraft.of(entry: Entry) -> EntryDraft {
     readings: entry.gloss.readings,
     note: entry.gloss.note,
     layout: entry.shape.layout,
-    parts: List.filled_by(3, at => entry.shape.parts.get(at).map(part => "{part}") else ""),
+    parts: [part_text(entry.shape, 0), part_text(entry.shape, 1), part_text(entry.shape, 2)],
     variant_of: entry.shape.variant_of.map(other => "{other}") else "",
     is_only_a_part: entry.shape.is_only_a_part,
     partners: Set.of(entry.partners.map(partner => "{partner}")),
   }
 }
+
+fn part_text(shape: Shape, at: Int) -> Text { shape.parts.get(at).map(part => "{part}") else "" }
 
 // The entry has gone from `before` to `now` while she typed. What she left alone follows it.
 pub fn EntryDraft.caught_up(self, before: EntryDraft, now: EntryDraft) -> EntryDraft {
@@ -44,6 +46,25 @@ pub fn EntryDraft.caught_up(self, before: EntryDraft, now: EntryDraft) -> EntryD
     is_changed_elsewhere = now.partners.has(partner) != before.partners.has(partner)
     result.partners.has(partner)
       == if is_changed_elsewhere { now.partners.has(partner) } else { @partners.has(partner) }
+  }
+
+  claim is_merged(result.meaning, @meaning, before.meaning, now.meaning)
+  claim is_merged(result.readings, @readings, before.readings, now.readings)
+  claim is_merged(result.note, @note, before.note, now.note)
+  claim is_merged(result.variant_of, @variant_of, before.variant_of, now.variant_of)
+  claim result.is_only_a_part
+    == if @is_only_a_part == before.is_only_a_part { now.is_only_a_part } else { @is_only_a_part }
+
+  // Each part is a field of its own, unless either of them has changed the layout.
+  claim if @layout == before.layout and now.layout == before.layout {
+    result.layout == @layout
+      and (every at in 0..@layout.slots.size {
+        is_merged(result.parts[at], @parts[at], before.parts[at], now.parts[at])
+      })
+  } else if is_built_alike(self, before) {
+    is_built_alike(result, now)
+  } else {
+    is_built_alike(result, self)
   }
 
   build = if (@layout, @parts) == (before.layout, before.parts) { now } else { self }
@@ -58,6 +79,19 @@ pub fn EntryDraft.caught_up(self, before: EntryDraft, now: EntryDraft) -> EntryD
     is_only_a_part: newer(@is_only_a_part, before.is_only_a_part, now.is_only_a_part),
     partners: newer_partners(@partners, before.partners, now.partners),
   }
+}
+
+// A field has what she typed if she changed it, and otherwise what's saved now. Spaces at either
+// end are no change, since they aren't saved.
+spec fn is_merged(merged: Str, typed: Str, before: Str, now: Str) -> Bool {
+  is_hers = unicode.trim(typed) != unicode.trim(before)
+  unicode.trim(merged) == unicode.trim(if is_hers { typed } else { now })
+}
+
+// A part that the layout doesn't use counts for nothing.
+spec fn is_built_alike(a: EntryDraft, b: EntryDraft) -> Bool {
+  a.layout == b.layout
+    and (every at in 0..a.layout.slots.size { unicode.trim(a.parts[at]) == unicode.trim(b.parts[at]) })
 }
 
 // The entry was deleted while she typed. Saving brings it back, but not the pairs that went with

@@ -238,6 +238,29 @@ test "where both tabs changed a field, the refusal shows what her next Save woul
   expect saved_build_and_note(first, '森') == ("stack 木木", "Mine.")
 }
 
+test "whichever field both tabs change, she's shown it, unless they changed it to the same thing" {
+  set_time_limit(2m)
+  (field, hers, theirs, shown) = each(
+    ("Meaning", "grove", "", "Meaning: (empty)"),
+    ("Readings", "mori", "SHIN", "Readings: SHIN"),
+    ("Layout", "Side by side", "One piece", "Layout and parts: One piece"),
+    ("The top part", "口", "日", "The top part: 日"),
+    ("The bottom part", "口", "日", "The bottom part: 日"),
+    ("Variant form of", "林", "木", "Variant form of: 木"),
+    ("Note", "Mine.", "Theirs.", "Note: Theirs."),
+  )
+
+  is_the_same = each(true, false)
+  (first, second) = open_two_forms('森')
+  first.type(field, if is_the_same { theirs } else { hers })
+  second.type(field, theirs)
+  second.click("Save")
+  typed = first.value(field)
+  first.click("Save")
+  expect first.has_text(css("form .alert"), out_of_date) and first.value(field) == typed
+  expect first.texts(css("form .alert li")).join("; ") == if is_the_same { "" } else { shown }
+}
+
 test "an entry is said to be saved only if it was" {
   tab = open_tab("/?at=森")
   tab.set_storage_full(true)
