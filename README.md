@@ -57,6 +57,12 @@ has only been tried in Chromium.
    deletes a shape that another uses. Nor can it undo another tab's: if the entry has changed since the
    form was opened, the form says so, fills in the fields that you left alone, and waits for you to try
    again.
+   - Each part is a field of its own. But where either tab has changed the layout, the layout and its
+     parts are one field.
+   - A part that you typed for a layout which you then left is no change, unless your layout still shows
+     it. Nor is a space at either end of a field.
+   - Where you both changed one field to different things, the form keeps yours. The refusal names the
+     field and shows what's saved in it, which your next Save replaces.
 8. **The set is replaced, reset or updated only after a yes.** If the saved set can't be read, the page
    says so and uses the starter. Download then gives the damaged text, to mend and open again, and edits
    are refused until you open a file or press Reset.
@@ -181,11 +187,10 @@ change what they find.
   part or names it as a variant.
 - Saving or deleting leaves the other entries as they were, but for their pairs with this one, and changes
   nothing if it's refused. Saving adds or removes only the pairs that you added or removed in the form.
-- When a form catches up with another tab (rule 7), it takes each pair that the other tab changed, and
-  leaves the rest as you have them. That it catches up whenever it should is only tested.
-- Catching up is proved for pairs alone, and saving again can undo the other tab's edit to anything else. A
-  field that you both changed gets your version. So do the layout and all the parts, if you changed any of
-  them, which breaks rule 7 (see REVIEWS.md).
+- When a form catches up with another tab (rule 7), each field that you changed stays as you have it, and
+  every other takes what's saved. It takes each pair that the other tab changed, and leaves the rest.
+- The fields that it then picks out to show you are just those in which saving would replace the other
+  tab's change. That it catches up whenever it should, and how it shows those fields, are only tested.
 - Nothing on any screen replaces, resets or updates the set unless it asked a question and got a yes.
   This assumes Stet's experimental model of a page. What the question says is only tested, and so is that
   storing a single edit, which needs no yes, keeps the rest of the set and leaves a damaged one alone.

@@ -3,7 +3,7 @@ import widgets/combobox
 import widgets/dialog
 import widgets/toasts
 import ./characters { Entry }
-import ./draft { EntryDraft, Problem }
+import ./draft { EntryDraft, Field, Problem }
 import ./library
 import ./lookup { look_up }
 import ./lookup_field { EntryOption }
@@ -33,17 +33,19 @@ view EntryForm(start: EntryDraft, original: Entry?) {
   var typed = copy start
   var partner_lookup = ""
   var seen = copy original
-  var problem = ""
+  var problem: Problem? = none
+  var clashes = List<Field>()
   live title: Text = if @seen is none { "Add a character" } else { "Edit {@typed.glyph}" }
 
   // If another tab has got there first, the form takes in its change, so that she can try again.
   fn explain(refused: Problem) {
-    @problem = refused.message
+    @problem = refused
     if not refused.is_out_of_date { return }
     before = copy (@seen else return)
     @seen = library.set.entry(before.glyph)
     if @seen is some(now) {
       @typed = @typed.caught_up(EntryDraft.of(before), EntryDraft.of(now))
+      @clashes = @typed.clashes(EntryDraft.of(before), EntryDraft.of(now), @clashes)
     } else {
       @typed = @typed.after_deletion(EntryDraft.of(before))
     }
@@ -85,7 +87,14 @@ view EntryForm(start: EntryDraft, original: Entry?) {
     <form on.submit={save()}>
       <h2>{@title}</h2>
       <Fields typed={edit @typed} partner_lookup={edit @partner_lookup} is_new={@seen is none}/>
-      if not @problem.is_empty() { <p class="alert danger" role="alert">{@problem}</p> }
+      if @problem is some(refused) {
+        <div class="alert danger" role="alert">
+          <p>{refused.message}</p>
+          if refused.is_out_of_date and @seen is some(entry) {
+            <Clashes saved={EntryDraft.of(entry)} fields={@clashes}/>
+          }
+        </div>
+      }
       <footer>
         if @seen is some(entry) {
           <button type="button" class="ghost delete" on.click={delete(entry)}>"Delete"</button>
@@ -95,6 +104,14 @@ view EntryForm(start: EntryDraft, original: Entry?) {
       </footer>
     </form>
   </dialog.AlertDialog>
+}
+
+view Clashes(saved: EntryDraft, fields: [Field]) {
+  if fields.is_empty() { return }
+  <p>"If you save, yours will replace what another tab saved:"</p>
+  <ul>
+    for at, field in fields key at { <li>{saved.describe(field)}</li> }
+  </ul>
 }
 
 view Fields(edit typed: EntryDraft, edit partner_lookup: Text, is_new: Bool) {

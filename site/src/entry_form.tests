@@ -261,6 +261,25 @@ test "whichever field both tabs change, she's shown it, unless they changed it t
   expect first.texts(css("form .alert li")).join("; ") == if is_the_same { "" } else { shown }
 }
 
+test "a second refusal still shows a clash that stands, with what's saved now" {
+  (first, second) = overtaken_form()
+  first.type("Note", "Mine.")
+  first.type("Meaning", "grove")
+  first.click("Save")
+  second.click("Edit this entry")
+  second.type("Meaning", "deep woods")
+  second.click("Save")
+  first.click("Save")
+  expect first.texts(css("form .alert li")) == ["Meaning: deep woods", "Note: Seen in chapter 3."]
+  second.click("Edit this entry")
+  second.type("Note", "Seen in chapter 4.")
+  second.click("Save")
+  first.type("Meaning", "deep woods")
+  first.click("Save")
+  expect first.texts(css("form .alert li")) == ["Note: Seen in chapter 4."]
+  expect saved_build_and_note(first, '森').1 == "Seen in chapter 4."
+}
+
 test "an entry is said to be saved only if it was" {
   tab = open_tab("/?at=森")
   tab.set_storage_full(true)
