@@ -59,8 +59,8 @@ has only been tried in Chromium.
    again.
    - Each part is a field of its own. But where either tab has changed the layout, the layout and its
      parts are one field.
-   - A part that you typed for a layout which you then left is no change, unless your layout still shows
-     it. Nor is a space at either end of a field.
+   - A part that you typed for a layout which you then left is no change, so going back to the saved layout
+     brings back its parts as you had them. Nor is a space at either end of a field a change.
    - Where you both changed one field to different things, the form keeps yours. The refusal names the
      field and shows what's saved in it, which your next Save replaces.
 8. **The set is replaced, reset or updated only after a yes.** If the saved set can't be read, the page

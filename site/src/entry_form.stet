@@ -33,9 +33,21 @@ view EntryForm(start: EntryDraft, original: Entry?) {
   var typed = copy start
   var partner_lookup = ""
   var seen = copy original
+  var parts_of_saved_layout = copy start.parts
   var problem: Problem? = none
   var clashes = List<Field>()
   live title: Text = if @seen is none { "Add a character" } else { "Edit {@typed.glyph}" }
+
+  // Layouts share the fields for parts, so what she types for one mustn't stay in the saved one.
+  fn choose_layout(layout: Layout) {
+    saved_layout = @seen?.shape.layout
+    if saved_layout == @typed.layout { @parts_of_saved_layout = @typed.parts }
+    if saved_layout == layout {
+      for at in 0..layout.slots.size { @typed.parts[at] = @parts_of_saved_layout[at] }
+    }
+
+    @typed.layout = layout
+  }
 
   // If another tab has got there first, the form takes in its change, so that she can try again.
   fn explain(refused: Problem) {
@@ -44,8 +56,10 @@ view EntryForm(start: EntryDraft, original: Entry?) {
     before = copy (@seen else return)
     @seen = library.set.entry(before.glyph)
     if @seen is some(now) {
-      @typed = @typed.caught_up(EntryDraft.of(before), EntryDraft.of(now))
-      @clashes = @typed.clashes(EntryDraft.of(before), EntryDraft.of(now), @clashes)
+      (was, saved) = (EntryDraft.of(before), EntryDraft.of(now))
+      @typed = @typed.caught_up(was, saved)
+      @clashes = @typed.clashes(was, saved, @clashes)
+      @parts_of_saved_layout = saved.parts
     } else {
       @typed = @typed.after_deletion(EntryDraft.of(before))
     }
@@ -86,7 +100,12 @@ view EntryForm(start: EntryDraft, original: Entry?) {
   <dialog.AlertDialog aria-label={@title} on.close={close_unless_typed_in()}>
     <form on.submit={save()}>
       <h2>{@title}</h2>
-      <Fields typed={edit @typed} partner_lookup={edit @partner_lookup} is_new={@seen is none}/>
+      <Fields
+        typed={edit @typed}
+        partner_lookup={edit @partner_lookup}
+        is_new={@seen is none}
+        on.layout={choose_layout(value)}
+      />
       if @problem is some(refused) {
         <div class="alert danger" role="alert">
           <p>{refused.message}</p>
@@ -114,7 +133,7 @@ view Clashes(saved: EntryDraft, fields: [Field]) {
   </ul>
 }
 
-view Fields(edit typed: EntryDraft, edit partner_lookup: Text, is_new: Bool) {
+view Fields(edit typed: EntryDraft, edit partner_lookup: Text, is_new: Bool, on.layout: Layout) {
   <div class="fields">
     <label>"Character" <input lang="ja" readonly={not is_new} value={edit @typed.glyph}/></label>
     <label>"Meaning" <input value={edit @typed.meaning}/></label>
@@ -122,7 +141,7 @@ view Fields(edit typed: EntryDraft, edit partner_lookup: Text, is_new: Bool) {
   </div>
   <label>
     "Layout"
-    <select value={edit @typed.layout}>
+    <select value={@typed.layout} on.change={on.layout(value)}>
       for layout in Layout.all {
         <option value={layout.name}>{layout.label}</option>
       }

@@ -221,6 +221,32 @@ test "a part that she typed for a layout which she then left is no change" {
   expect saved_build_and_note(first, '森') == ("two_below 木木木", "Mine.")
 }
 
+test "going back to the saved layout brings back its parts, as she left them" {
+  (first, second) = open_two_forms('森')
+  first.type("The top part", "口")
+  first.type("Layout", "Three down")
+  first.type("The middle part", "日")
+  first.type("Layout", "One over another")
+  expect ["top", "bottom"].map(slot => first.value("The {slot} part")) == ["口", "林"]
+  second.type("The bottom part", "木")
+  second.click("Save")
+  first.click("Save")
+  expect first.texts(css("form .alert")) == [out_of_date]
+  first.click("Save")
+  expect saved_build_and_note(first, '森').0 == "stack 口木"
+}
+
+test "going back to the saved layout doesn't bring back a part that another tab has replaced" {
+  (first, second) = open_two_forms('森')
+  first.type("Layout", "Side by side")
+  second.type("The top part", "口")
+  second.click("Save")
+  first.click("Save")
+  first.type("Layout", "One over another")
+  first.click("Save")
+  expect saved_build_and_note(first, '森').0 == "stack 口林"
+}
+
 test "where both tabs changed a field, the refusal shows what her next Save would replace" {
   (first, second) = open_two_forms('森')
   first.type("The bottom part", "木")
@@ -254,6 +280,7 @@ test "whichever field both tabs change, she's shown it, unless they changed it t
   (first, second) = open_two_forms('森')
   first.type(field, if is_the_same { theirs } else { hers })
   second.type(field, theirs)
+  for tab in [first, second] { tab.focus("Character") }
   second.click("Save")
   typed = first.value(field)
   first.click("Save")
