@@ -1,6 +1,7 @@
 // What the page tests have in common.
 import test_tabs { BrowserTab, css }
 import ./spare_font/install { Fonts }
+import ./spare_font/strokes { Stroke }
 
 pub const first_starter_text: Str = embed "first_starter.txt"
 
@@ -8,6 +9,8 @@ pub data FullFonts {}
 
 pub FullFonts is Fonts {
   fn missing(self, glyphs: List<Char>) -> List<Char> { [] }
+  fn add(self, drawn: Map<Char, List<Stroke>>) {}
+  fn clear(self) {}
 }
 
 // The characters in part of the page, run together.

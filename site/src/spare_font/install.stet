@@ -10,15 +10,25 @@ import ./truetype { write_font }
 // style.css names this family too.
 const family = "Spare Strokes"
 
-// It's a port so that page tests, which don't look at glyphs, can do without a real browser.
+// It's a port so that page tests can see what's drawn, and can do without a real browser.
 pub port Fonts {
   missing(glyphs: List<Char>) -> List<Char>
+  add(drawn: Map<Char, List<Stroke>>)
+  clear()
 }
 
 pub data BrowserFonts {}
 
 pub BrowserFonts is Fonts {
   fn missing(self, glyphs: List<Char>) -> List<Char> { missing_glyphs(glyphs) }
+
+  fn add(self, drawn: Map<Char, List<Stroke>>) {
+    document.fonts.add(FontFace(family, Uint8Array(write_font(drawn))))
+  }
+
+  fn clear(self) {
+    for earlier in document.fonts.values() { document.fonts.delete(earlier) }
+  }
 }
 
 pub fn install_spare_font(atlas: Atlas) {
@@ -32,8 +42,8 @@ pub fn install_spare_font(atlas: Atlas) {
   }
 
   if drawn.is_empty() { return }
-  for earlier in document.fonts.values() { document.fonts.delete(earlier) }
-  document.fonts.add(FontFace(family, Uint8Array(write_font(drawn))))
+  Fonts.clear()
+  Fonts.add(drawn)
 }
 
 // A missing glyph measures the same as a code point that no font has.
