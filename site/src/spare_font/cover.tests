@@ -1,0 +1,97 @@
+import test_tabs { BrowserTab, css, open_tab }
+import ../reader { open_file }
+import ./install { Fonts }
+import ./strokes { Stroke }
+
+with test_tabs, Fonts = FewFonts {}
+
+// A device with no Japanese font but for the characters in `has`. `drawn` is the spare font.
+shared type FewFonts { has: Text = "", drawn: Map<Char, List<Stroke>> = Map() }
+
+FewFonts is Fonts {
+  fn missing(self, glyphs: List<Char>) -> List<Char> {
+    glyphs.filter(glyph => is_japanese(glyph) and not @has.contains("{glyph}"))
+  }
+
+  fn add(edit self, drawn: Map<Char, List<Stroke>>) {
+    for glyph, strokes in drawn { @drawn[glyph] = strokes }
+  }
+
+  fn clear(edit self) { @drawn.clear() }
+}
+
+// The radicals are the first block that a Latin font lacks.
+fn is_japanese(glyph: Char) -> Bool { glyph >= '\u{2e80}' }
+
+test "a character that the device has is left to the device" with Fonts = FewFonts { has: "木" } {
+  _ = open_tab("/")
+  expect Fonts.drawn.has('林') and not Fonts.drawn.has('木')
+}
+
+fn looks_of(glyphs: Str) -> List<List<Stroke>> {
+  glyphs.chars.list().map(glyph => Fonts.drawn.get(glyph) else panic("{glyph} is blank"))
+}
+
+test "the 肉 in 月's note is drawn" {
+  tab = open_tab("/?at=月")
+  expect tab.has_text(css(".note"), "肉") and Fonts.drawn.has('肉')
+}
+
+test "an edit or a small set doesn't change a starter character" {
+  set_time_limit(2m)
+  tab = open_tab("/?at=寺")
+  starter_looks = looks_of("寺時待林字森")
+  tab.click("Edit this entry")
+  tab.type("Layout", "One piece")
+  tab.click("Save")
+  expect "寺時待".chars.all(glyph => Fonts.drawn.has(glyph))
+  expect looks_of("寺時待林字森") == starter_looks
+
+  tab.click("Edit the set")
+  open_file(tab, "木 | | wood\n林 | | grove\n口 | | mouth\n杏 | stack 木口 | apricot")
+  tab.click("Use the file")
+  expect looks_of("寺時待林字森") == starter_looks
+
+  // 木 has four strokes, and 口 has three.
+  apricot = looks_of("杏")[0]
+  expect apricot.size == 4 + 3
+  expect apricot[..4].flatten().all(high => apricot[4..].flatten().all(low => high.y < low.y))
+}
+
+fn add_entry(tab: BrowserTab, glyph: Char, layout: Str, parts: [(Str, Str)]) {
+  tab.visit("/?at={glyph}")
+  tab.click("Add it to the set")
+  tab.type("Layout", layout)
+  for (slot, part) in parts { tab.type("The {slot} part", part) }
+  tab.focus("Note")
+  tab.click("Save")
+}
+
+fn no_font(code: Str) -> Text { "This device has no font for it. Its code is {code}." }
+
+test "what can't be drawn has a mark, and its page and card give its code" {
+  set_time_limit(2m)
+  tab = open_tab("/")
+  starter_looks = looks_of("申由")
+  add_entry(tab, '母', "One piece", [])
+  expect tab.texts(css("h1, .no-font")) == ["母", no_font("U+6BCD")]
+  add_entry(tab, '甲', "Drawn through each other", [("first layer", "日"), ("second layer", "丨")])
+  expect tab.texts(css("h1, .no-font")) == ["甲", no_font("U+7532")]
+  add_entry(tab, '𠮟', "Side by side", [("left", "口"), ("right", "七")])
+  expect tab.count(css(".no-font")) == 0
+
+  mark = looks_of("母")[0]
+  expect looks_of("甲") == [mark] and looks_of("𠮟") != [mark] and looks_of("申由") == starter_looks
+
+  tab.click("Keep for study")
+  tab.visit("/?screen=set")
+  tab.click("Reset")
+  tab.click("Go back")
+  tab.reload()
+  tab.click("Study list")
+  expect looks_of("𠮟") == [mark] and tab.texts(css(".kept .no-font")) == [no_font("U+20B9F")]
+  tab.click("Cover the answers")
+  expect tab.texts(css(".kept .no-font")) == [no_font("U+20B9F")]
+  tab.click("Explore 𠮟")
+  expect tab.texts(css("h1, .no-font")) == ["𠮟 isn't in this set", no_font("U+20B9F")]
+}
