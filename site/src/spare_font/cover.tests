@@ -1,5 +1,12 @@
+import json
 import test_tabs { BrowserTab, css, open_tab }
+import ../atlas { Shape }
+import ../characters { Characters, Entry }
+import ../notebook { Notebook }
+import ../places { Layout }
 import ../reader { open_file }
+import ../search { Pin }
+import ../set_file { read_set, write_set }
 import ./install { Fonts }
 import ./strokes { Stroke }
 
@@ -94,4 +101,80 @@ test "what can't be drawn has a mark, and its page and card give its code" {
   expect tab.texts(css(".kept .no-font")) == [no_font("U+20B9F")]
   tab.click("Explore 𠮟")
   expect tab.texts(css("h1, .no-font")) == ["𠮟 isn't in this set", no_font("U+20B9F")]
+}
+
+const sources = embed "../"
+
+// The Japanese characters in the starter, in its notes, and in the code's own strings.
+fn starter_and_wording() -> Text {
+  var glyphs = Set<Char>()
+  for (name, bytes) in sources {
+    if name != "starter.txt" and not name.ends_with(".stet") { continue }
+    for line in bytes.utf8_lossy().lines() {
+      for glyph in line.cut_text("//").0.chars {
+        if is_japanese(glyph) { glyphs.add(glyph) }
+      }
+    }
+  }
+
+  glyphs.map(glyph => "{glyph}").join("")
+}
+
+// Some are in the starter, one is only in a note, and the rest are hers.
+const few_glyphs: List<Char> = ['口', '門', '寺', '字', '肉', '母', '杏', '𠮟']
+
+data Recipe { glyph: u8, layout: Layout, parts: [u8; 3] }
+
+// Each entry is made of earlier ones, and those that would be refused are left out.
+fn set_from(recipes: [Recipe]) -> Characters {
+  var set = read_set("木")
+  for recipe in recipes {
+    known = set.atlas.shapes.keys()
+    parts = recipe.parts[..recipe.layout.slots.size].map(pick => known[Int(pick) % known.size])
+    entry = Entry {
+      glyph: few_glyphs[recipe.glyph % 8],
+      shape: Shape { layout: recipe.layout, parts },
+    }
+
+    set.save(entry, none) catch _ { continue }
+  }
+
+  set
+}
+
+test "whatever her set is, the starter looks the same, and no entry, pin or card is blank" (
+  recipes: [Recipe; 8],
+) {
+  set_time_limit(2m)
+  tab = open_tab("/?screen=study")
+  fixed = starter_and_wording()
+  starter_looks = looks_of(fixed)
+  expect starter_looks.size > 586
+
+  // Another tab writes these. Each shape in the notebook is in just one place there, and in no set.
+  var notebook = Notebook()
+  _ = notebook.pin(Pin { glyph: '凸' })
+  notebook.drop_part('凸')
+  notebook.restore_part('凹', :left)
+  notebook.keep('鬱', [Pin { glyph: '缶' }])
+  tab.store(:local, "notebook", json.encode(notebook))
+  set = set_from(recipes)
+  tab.store(:local, "characters", write_set(set))
+
+  mark = looks_of("凸")[0]
+  expect not mark.is_empty() and not starter_looks.has(mark) and looks_of("凹鬱缶") == [mark; 3]
+  expect tab.texts(css(".no-font")) == [no_font("U+9B31"), no_font("U+51F9")]
+  expect looks_of(fixed) == starter_looks
+  for glyph, shape in set.atlas.shapes {
+    look = looks_of("{glyph}")[0]
+    expect not look.is_empty()
+    if fixed.contains("{glyph}") { continue }
+
+    // A drawing would be a guess if it, or any part of it, weren't made of known strokes.
+    if shape.layout is :whole | :overlay or shape.parts.any(part => looks_of("{part}") == [mark]) {
+      expect look == mark
+    } else if shape.layout is not (:box | :arch | :roof | :hook | :sled) {
+      expect look.size == shape.parts.sum(part => looks_of("{part}")[0].size)
+    }
+  }
 }
