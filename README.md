@@ -123,6 +123,14 @@ has only been tried in Chromium.
     pairs?" A count of zero is left out. Straight afterward there's nothing left to update, and with nothing
     to update the button is disabled. If another tab changes which entries or pairs it would touch while
     the question is open, a yes changes nothing, and says why. Any other edit from that tab is kept.
+20. **No entry, pin or card is ever blank,** even on a device with no Japanese font. A character that the
+    device has is left to the device. Of the rest:
+    - Each one in the starter, its notes or the page's own wording is drawn, and looks the same whatever
+      you do to your set.
+    - One of your own is drawn from its parts. It can't be if it's in one piece or "Drawn through each
+      other", if its wrapper isn't one that the starter uses, or if a part of it can't be drawn.
+    - An entry, pin or card that can't be drawn gets a ring of dashes, which is still text that you can
+      copy. Its page and its card say that this device has no font for it, and give its code, such as U+6BCD.
 
 ### Proved, for any set and any pins
 
@@ -238,7 +246,8 @@ change what they find.
 - That the lookup finds each entry by its names, the order of the tiles under Step out and Step
   sideways, which of two main positions a pin button prefers, the words of each heading and refusal,
   and the practice panel.
-- That the spare font can draw every shape in the starter. It can't draw every edited one (see REVIEWS.md).
+- Rule 20. The tests draw sets at random, and read back the strokes that the browser is given. That it
+  then paints them was checked by eye.
 
 The positions, the search, the near misses, updates and two tabs' edits to pairs are also compared with
 plain models.
@@ -262,6 +271,8 @@ part fourteen times. Each change that's tried for a near miss is one more search
 - A damaged study list can't be recovered from the page. It warns, and the next pin starts a new list.
   The browser keeps the first damaged text under `notebook.unread`, which the page never shows.
 - A browser that's killed can lose its last minute of saves, and a reload loses a form that's half typed.
+- With no Japanese font, other text that you type or open may be blank: a character in a note, a meaning, a
+  field or a refusal, unless it's also in the starter, your set, your pins or your study list.
 - "Clear pins" and "Next word" clear the pins with no Undo. The parts stay on the study list.
 
 ## How it's made
@@ -270,7 +281,7 @@ The rules are in the files named above, in site/src, which have no vars or views
 site/src/starter.txt. library.stet and desk.stet hold what's saved, and each view has its styles beside it.
 
 Characters are ordinary text, in the device's own Japanese font. Where the device lacks one of them,
-site/src/spare_font draws it from simple strokes and the set's own layouts, and makes a font of those
+site/src/spare_font draws it from simple strokes and layouts (rule 20), and makes a font of those
 as the page loads. They're legible, but no model for handwriting. The machine that this was built on
 has no Japanese font, so the page has only been seen in that spare one.
 

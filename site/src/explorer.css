@@ -112,6 +112,7 @@
   .stage { gap: 1.25rem }
   .portrait { display: grid; grid-template-columns: auto minmax(0, 1fr); gap: 0.15rem 1rem; text-align: start }
   .portrait h1 { grid-row: span 4 }
+  .portrait .actions { grid-column: 2 }
   .square { width: 8.5rem; height: 8.5rem; margin: 0; font-size: 6.8rem }
   .variants { justify-content: start }
   .branches { --reach: 0.85rem }

@@ -7,6 +7,7 @@ import ./desk
 import ./entry_form { begin_adding, begin_changing }
 import ./library
 import ./places { Slot, place_of }
+import ./spare_font/cover { NoFontNote }
 import ./steps { Depth, Holder, Neighbors }
 import ./tiles { Cautioned, Glyph, LookalikeTile, Lookalikes, Mark, PieceTile, PlaceIcon }
 
@@ -35,6 +36,7 @@ pub view Explorer() {
     } else {
       <section class="panel missing">
         <h1><Glyph glyph={address.focus}/>" isn't in this set"</h1>
+        <NoFontNote glyph={address.focus}/>
         <p>"The set is a small one. Look up a character that you know, and start from there."</p>
         <p><button on.click={begin_adding("{address.focus}")}>"Add it to the set"</button></p>
       </section>
@@ -71,6 +73,7 @@ view Portrait(entry: Entry) {
         {entry.gloss.readings}
       }
     </p>
+    <NoFontNote glyph={entry.glyph}/>
     if not @variants.is_empty() {
       <p class="variants hint">
         "Linked variant form"

@@ -4,7 +4,6 @@ import ./atlas { Flaw }
 import ./characters { Characters, Entry, Refusal, Update }
 import ./draft { Problem, explain_flaw, explain_refusal }
 import ./set_file { read_set, write_set }
-import ./spare_font/install { install_spare_font }
 import ./starter { starter_set }
 
 const key = "characters"
@@ -16,12 +15,6 @@ pub live set = set_in(@saved.value)
 pub live is_edited = not @saved.value.is_empty() or @saved.is_unreadable
 pub live is_unreadable = @saved.is_unreadable
 pub live is_unsaved = @saved.has_failed
-
-task cover_missing_glyphs {
-  restart on @saved.value
-
-  install_spare_font(@set.atlas)
-}
 
 pub fn save(entry: Entry, seen: Entry?) fails Problem { revise(set => set.save(entry, seen)) }
 

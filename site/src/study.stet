@@ -5,6 +5,7 @@ import ./desk
 import ./library
 import ./places { Place }
 import ./search { Pin }
+import ./spare_font/cover { NoFontNote }
 import ./tiles { Glyph, PlaceIcon }
 
 pub view StudyList() {
@@ -89,6 +90,7 @@ view Card(glyph: Char, is_covered: Bool, remove_label: Str, on.remove, children:
       } else {
         <p class="hint">"This is no longer in the set."</p>
       }
+      <NoFontNote glyph={glyph}/>
     </div>
     <button class="ghost icon small" aria-label={remove_label} on.click={on.remove()}>
       <Icon name={icons.x}/>

@@ -1,13 +1,29 @@
 // Draws a character by fitting the drawings of its parts into its layout.
+import math
 import ../atlas { Atlas }
-import ./strokes { Area, Drawings, Point, Stroke }
+import ../starter { starter_set }
+import ./strokes { Area, Drawings, Point, Stroke, read_drawings }
 
 type Drawing = List<Stroke>
 
 const margin = 6.0
 const gap = 7.5
+const dashes_in_the_mark = 8
 
-// It's none if the character has a part that strokes.txt doesn't cover.
+// Those of strokes.txt, and one for every other shape in the starter. `draw` looks here before it
+// looks at the reader's set, so nothing that she does to that can change them.
+pub fn fixed_drawings() -> Drawings {
+  var drawings = read_drawings()
+  starter = starter_set().atlas
+  for glyph in starter.shapes.keys() {
+    drawings.plain[glyph] = draw(starter, drawings, glyph) else panic("a test draws the starter")
+  }
+
+  drawings
+}
+
+// It's none if `drawings` lacks the character, and its parts don't say how it looks. Parts that are
+// drawn through each other never do: 申, 由 and 甲 have the same ones.
 pub fn draw(atlas: Atlas, drawings: Drawings, glyph: Char) -> Drawing? {
   if drawings.plain.get(glyph) is some(strokes) { return strokes }
   shape = try atlas.shapes.get(glyph)
@@ -15,20 +31,30 @@ pub fn draw(atlas: Atlas, drawings: Drawings, glyph: Char) -> Drawing? {
   for part in shape.parts { parts.push(try draw(atlas, drawings, part)) }
 
   match shape.layout {
-    :whole => none
+    :whole | :overlay => none
     :beside | :beside3 => row(parts)
     :stack | :stack3 => column(parts)
     :two_below => column([parts[0], row(parts[1..])])
     :two_above => column([row(parts[..2]), parts[2]])
     :two_left => row([column(parts[..2]), parts[2]])
     :two_right => row([parts[0], column(parts[1..])])
-    :overlay => parts.flatten()
     :box | :arch | :roof | :hook | :sled => {
       frame = try drawings.frames.get(shape.parts[0])
       frame.strokes
         + fitted(parts[1], Area { left: 5.0, top: 5.0, right: 95.0, bottom: 95.0 }, frame.opening)
     }
   }
+}
+
+// This stands in for a character that can't be drawn. It's a ring of dashes, since a box or a cross
+// would pass for 口 or メ.
+pub fn mark() -> Drawing {
+  List.filled_by(dashes_in_the_mark, dash => {
+    [-0.15, 0.15].map(offset => {
+      angle = (F64(dash) + offset) / F64(dashes_in_the_mark) * math.tau
+      Point { x: 50.0 + 34.0 * angle.cos(), y: 50.0 + 34.0 * angle.sin(), weight: 1.6 }
+    })
+  })
 }
 
 // By custom, the part on the left is the narrower.

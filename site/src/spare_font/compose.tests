@@ -1,6 +1,4 @@
 import ../set_file { read_set }
-import ../starter { starter_set }
-import ./strokes { read_drawings }
 
 test "every shape in the starter set can be drawn, inside its square" {
   (atlas, drawings) = (starter_set().atlas, read_drawings())
@@ -10,7 +8,6 @@ test "every shape in the starter set can be drawn, inside its square" {
   }
 }
 
-// Laying one part over the other would give a blot, and not the character.
 test "a starter shape whose parts are drawn through each other has strokes of its own" {
   drawings = read_drawings()
   for glyph, shape in starter_set().atlas.shapes {

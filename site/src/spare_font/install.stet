@@ -1,14 +1,14 @@
-// A visitor's device may have no Japanese font, or one that lacks the rarer parts. So that she sees
-// characters and not empty boxes, this makes a font of just those that are missing. They stay
-// ordinary text, which she can select and copy.
+// Finds the characters that the device's fonts lack, and gives the browser drawings of them as a
+// font. So they stay ordinary text, which can be selected and copied.
 import browser
-import ../atlas { Atlas }
-import ./compose { draw }
-import ./strokes { Stroke, read_drawings }
+import ./strokes { Stroke }
 import ./truetype { write_font }
 
 // style.css names this family too.
 const family = "Spare Strokes"
+
+// A browser refuses the whole of a font that's too large, so a large set is spread over several.
+const glyphs_in_a_font = 2000
 
 // It's a port so that page tests can see what's drawn, and can do without a real browser.
 pub port Fonts {
@@ -23,27 +23,15 @@ pub BrowserFonts is Fonts {
   fn missing(self, glyphs: List<Char>) -> List<Char> { missing_glyphs(glyphs) }
 
   fn add(self, drawn: Map<Char, List<Stroke>>) {
-    document.fonts.add(FontFace(family, Uint8Array(write_font(drawn))))
+    for glyphs in drawn.keys().chunks(glyphs_in_a_font) {
+      font = write_font(Map.of(glyphs, glyph => (glyph, drawn[glyph])))
+      document.fonts.add(FontFace(family, Uint8Array(font)))
+    }
   }
 
   fn clear(self) {
     for earlier in document.fonts.values() { document.fonts.delete(earlier) }
   }
-}
-
-pub fn install_spare_font(atlas: Atlas) {
-  missing = Fonts.missing(atlas.shapes.keys())
-  if missing.is_empty() { return }
-
-  drawings = read_drawings()
-  var drawn = Map<Char, List<Stroke>>()
-  for glyph in missing {
-    if draw(atlas, drawings, glyph) is some(strokes) { drawn[glyph] = strokes }
-  }
-
-  if drawn.is_empty() { return }
-  Fonts.clear()
-  Fonts.add(drawn)
 }
 
 // A missing glyph measures the same as a code point that no font has.

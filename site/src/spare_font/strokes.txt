@@ -161,6 +161,7 @@
 氷 水, 1810 3220
 必 3608 5822, 8214 ~6068 0892, 3434 3482 ~3491 4491 7091 7374, 1640 0668, 7846 9474
 内 冂, 5005 ~5256 2472, 5140 7670
+肉 1424 1495, 1424 8624 8693 6991, 5004 ~5044 2558, 5138 7456, 5050 ~4874 2586, 5167 7284
 申 1622 1672, 1622 8422 8472, 1645 8445, 1668 8468, 丨
 由 1428 1494, 1428 8628 8694, 1457 8657, 1488 8688, 5005 5088
 白 4804 4022, 1823 1894, 1823 8223 8294, 1855 8255, 1888 8288
