@@ -96,3 +96,11 @@ test "every piece and link of the first starter is still there, in the same plac
     expect now.shapes[glyph].is_only_a_part == shape.is_only_a_part
   }
 }
+
+test "the 田 of 重 is in the middle, and not at the top" {
+  expect_found([('禾', :left), ('田', :middle)], "種")
+  expect_found([('田', :middle)], "魚菓童重瞳鯨動魔鐘種働")
+  at_the_top = found([('田', :top)])
+  expect at_the_top.size == 13 and not "重動種働".chars.any(glyph => at_the_top.has(glyph))
+  expect_found([('千', :anywhere), ('里', :anywhere)], "重動種働")
+}
