@@ -1,4 +1,4 @@
-import ./places { Place }
+import ./places { Place, place_of }
 import ./reader { first_starter_text }
 import ./search { Pin, search }
 import ./set_file { write_set }
@@ -103,4 +103,16 @@ test "the 田 of 重 is in the middle, and not at the top" {
   at_the_top = found([('田', :top)])
   expect at_the_top.size == 13 and not "重動種働".chars.any(glyph => at_the_top.has(glyph))
   expect_found([('千', :anywhere), ('里', :anywhere)], "重動種働")
+}
+
+// A layer is taken to fill the whole square, though it may not. So a piece that's at the top of a
+// layer would be found at the top of the character, whatever lies above it.
+test "no piece gets a position from inside a layer that's drawn through another" {
+  atlas = starter_set().atlas
+  misplaced = atlas.shapes.keys().filter(glyph => {
+    atlas.shapes[glyph].layout == :overlay
+      and atlas.pieces_of(glyph).any(piece => place_of(piece.route) != :anywhere)
+  })
+
+  expect misplaced == []
 }
