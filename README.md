@@ -80,8 +80,10 @@ has only been tried in Chromium.
 11. **A pin with no position never wipes one off the study list.** A part's first pin makes its card.
     After that, the card's position is set by a new pin that has one, or by any of a pin's position
     buttons, "Anywhere" included. Turning a pin's linked forms on or off doesn't move the card.
-12. **The starter only gains pieces.** Pins that found a character in the first starter still find it.
-    A set that a reader has saved stays as she saved it, until she updates or resets it.
+12. **The starter only gains pieces.** Pins that found a character in the first starter still find it. The
+    one exception is 田 at the top, for 重, 動, 種 and 働: 重 is 千 over 里, so that 田 is in the middle.
+    A set that a reader has saved stays as she saved it, until she updates or resets it. An update leaves
+    its 重 as it was.
 13. **Easily mistaken shapes come in pairs.** A pair works both ways, isn't chained, and isn't a variant
     link. A shape may have several *partners*, which its page lists in the order of the set's entries.
     - Either shape's form adds or removes a pair. Pairing a shape with itself or a missing one is refused.
@@ -242,7 +244,7 @@ change what they find.
 - Storage, Undo, and two tabs at once. That an update leaves the pins and the study list alone.
 - That a near miss which you keep has no pins noted, and when "Allow any position" is offered.
 - Rule 17, in Chromium. Of the starter's diagrams, the test draws one for each width that they can have.
-- That the starter has every piece and link of the first one, which first_starter.txt records.
+- Rule 12, against the first starter, which first_starter.txt records.
 - That the lookup finds each entry by its names, the order of the tiles under Step out and Step
   sideways, which of two main positions a pin button prefers, the words of each heading and refusal,
   and the practice panel.

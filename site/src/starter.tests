@@ -1,4 +1,5 @@
-import ./places { Place, place_of }
+import ./atlas { Atlas, Piece }
+import ./places { Place, Slot, is_at, place_of }
 import ./reader { first_starter_text }
 import ./search { Pin, search }
 import ./set_file { write_set }
@@ -86,15 +87,44 @@ test "the commonest characters in manga are found by their pieces" {
   expect_found([('亻', :left), ('幺', :anywhere)], "")
 }
 
+// 重's two layers are now its top and its bottom. Every other piece has the route that it had.
+fn route_today(first: Atlas, whole: Char, route: [Slot]) -> List<Slot> {
+  List.filled_by(route.size, depth => {
+    if not first.pieces_of(whole).has(Piece { glyph: '重', route: route[..depth] }) {
+      return route[depth]
+    }
+
+    if route[depth] == :under { :top } else { :bottom }
+  })
+}
+
 // A search goes by nothing but a character's pieces and the links, so this covers any pins at all.
-test "every piece and link of the first starter is still there, in the same place" {
+test "every piece, position and link of the first starter is still there, but for 重's 田 at the top" {
   (first, now) = (read_set(first_starter_text).atlas, starter_set().atlas)
   expect first.shapes.size == 508 + 59
+  var lost = List<Text>()
   for glyph, shape in first.shapes {
-    expect first.pieces_of(glyph).all(piece => now.pieces_of(glyph).has(piece))
+    for piece in first.pieces_of(glyph) {
+      route = route_today(first, glyph, piece.route)
+      expect now.pieces_of(glyph).has(Piece { ..piece, route })
+      for place in Place.all {
+        if is_at(piece.route, place) and not is_at(route, place) {
+          lost.push("{glyph}: {piece.glyph} {place.name}")
+        }
+      }
+    }
+
     expect now.shapes[glyph].variant_of == shape.variant_of
     expect now.shapes[glyph].is_only_a_part == shape.is_only_a_part
   }
+
+  expect lost == ["重: 田 top", "種: 田 top", "働: 田 top", "動: 田 top"]
+}
+
+test "a saved set keeps the 重 that it has, even after an update" {
+  var set = read_set(first_starter_text)
+  set.update(starter_set(), set.update_from(starter_set()))
+  expect set.atlas.shapes['重'].layout == :overlay
 }
 
 test "the 田 of 重 is in the middle, and not at the top" {

@@ -174,7 +174,7 @@
 自 | overlay 目ノ | self | JI, mizukara | | It began as a picture of a nose, and not an eye.
 少 | overlay 小ノ | few | SHŌ, sukoshi
 良 | overlay 艮丶 | good | RYŌ, yoi
-重 | overlay 千里 | heavy | JŪ, omoi
+重 | stack 千里 | heavy | JŪ, omoi
 
 # Trees.
 林 | beside 木木 | woods | RIN, hayashi
