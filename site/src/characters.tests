@@ -18,6 +18,12 @@ test "a loop is blamed on the entry that made it" {
   expect set.save(looped, set.entry('木')) fails Flaw.inside_itself('木')
 }
 
+test "a loop is refused as a loop, even if there are 24 pieces on the way round it" {
+  var set = read_set("木\n一 | beside 木木\n二 | stack3 一一一\n三 | stack 二二")
+  looped = Entry { glyph: '木', shape: Shape { layout: :beside3, parts: ['三', '三', '三'] } }
+  expect set.save(looped, set.entry('木')) fails Flaw.inside_itself('木')
+}
+
 test "a shape can be removed only once nothing holds it or links to it" {
   var set = read_set(sample)
   expect remove_glyph(edit set, '林') fails Refusal.still_used('林', '森')

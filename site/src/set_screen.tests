@@ -1,6 +1,8 @@
 import test_tabs { BrowserTab, css, open_tab }
 import ./reader { FullFonts, glyphs_in, open_file, size_shown }
+import ./set_file { write_set }
 import ./spare_font/install { Fonts }
+import ./starter { starter_set }
 
 with test_tabs, Fonts = FullFonts {}
 
@@ -29,6 +31,17 @@ test "a faulty file changes nothing, and the fault is named" {
   open_file(tab, "")
   expect tab.is_visible("Nothing was changed. That isn't a UTF-8 text with entries in it.")
   expect tab.stored(:local, "characters") is none
+}
+
+test "a file with a loop is refused as a loop, for a character that's in it" {
+  (build, in_the_loop) = each(("overlay 木一", "木"), ("stack 森口", "木林森"))
+  tab = open_tab("/?screen=set")
+  open_file(tab, write_set(starter_set()).replace("\n木 |  |", "\n木 | {build} |"))
+  expect in_the_loop.chars.any(glyph => {
+    tab.is_visible("Nothing was changed. {glyph} would be inside itself.")
+  })
+
+  expect tab.count(css("dialog")) == 0 and tab.stored(:local, "characters") is none
 }
 
 test "a reset brings back the starter set, and leaves the study list" {

@@ -37,6 +37,11 @@ test "an update that would make a loop is refused, and blames a character that's
   expect updated("麻\n一\n木 | overlay 麻一") fails Flaw.inside_itself('麻')
 }
 
+test "an update's loop is refused as a loop, even if there are 24 pieces on the way round it" {
+  hers = "林\n口\n一 | stack 口林\n二 | stack3 口口口\n三 | stack3 口口一\n木 | stack3 二二三"
+  expect updated(hers) fails Flaw.inside_itself('林')
+}
+
 test "an update may bring a character to 24 pieces, and no further" {
   // 鬼 gains three pieces, and each 品 has four.
   parts = "鬼\n口\n品 | two_below 口口口\n㗊 | stack3 品品品\n"
