@@ -69,8 +69,33 @@ pub spec fn is_sound(shapes: Map<Char, Shape>) -> Bool {
   }
 }
 
+// `inner` is one of its parts, or lies inside one at any depth.
+spec fn holds(shapes: Map<Char, Shape>, outer: Char, inner: Char) -> Bool {
+  any route: Route {
+    not route.is_empty() and glyph_at(shapes, outer, route) == inner
+  }
+}
+
+pub spec fn has_a_loop(shapes: Map<Char, Shape>) -> Bool {
+  any glyph: Char { holds(shapes, glyph, glyph) }
+}
+
+// The flaw is really there, and a loop is never passed off as anything else.
+pub spec fn is_fair_reason(shapes: Map<Char, Shape>, flaw: Flaw) -> Bool {
+  (flaw is :inside_itself(_) or not has_a_loop(shapes)) and match flaw {
+    :unknown_part(glyph, part) =>
+      shapes.get(glyph) is some(shape) and shape.parts.has(part) and not shapes.has(part)
+    :unknown_variant(glyph, other) =>
+      shapes.get(glyph)?.variant_of == other and not shapes.has(other)
+    :variant_of_itself(glyph) => shapes.get(glyph)?.variant_of == glyph
+    :inside_itself(glyph) => holds(shapes, glyph, glyph)
+    :too_many_pieces(glyph) => not comes_apart(shapes, glyph)
+  }
+}
+
 pub fn Atlas.of(take shapes: Map<Char, Shape>) -> Atlas {
   claim succeeds == is_sound(shapes)
+  claim if fails flaw { is_fair_reason(shapes, flaw) }
   claim if succeeds { identical(result.shapes, shapes) }
 
   var pieces = Map<Char, List<Piece>>()

@@ -1,7 +1,8 @@
 // The editable set: an Atlas of shapes, and beside it what each character means, and which shapes
 // are easily mistaken for each other.
 import ./atlas {
-  Atlas, Flaw, Shape, adds_no_parts, is_sound, sound_if_it_adds_no_parts, take_apart,
+  Atlas, Flaw, Shape, adds_no_parts, is_fair_reason, is_sound, sound_if_it_adds_no_parts,
+  take_apart,
 }
 import ./pairs { Pairs }
 import ./search { Pin, is_candidate, still_found_if_it_only_gains }
@@ -144,6 +145,8 @@ pub fn Characters.save(edit self, entry: Entry, seen: Entry?) fails Flaw | Refus
     == (is_as_seen
       and is_sound(with_shape(old @atlas.shapes, entry))
       and has_sound_partners(old @atlas.shapes, entry))
+
+  claim if fails Flaw(flaw) { is_fair_reason(with_shape(old @atlas.shapes, entry), flaw) }
 
   // Nothing that she hasn't seen is lost, though another tab may have saved since.
   claim every glyph: Char {

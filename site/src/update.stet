@@ -43,6 +43,10 @@ pub fn Characters.update(edit self, starter: Characters, seen: Update) fails Fla
     == (seen == old @update_from(starter)
       and is_sound(updated_shapes(old @atlas.shapes, starter.atlas.shapes)))
 
+  claim if fails Flaw(flaw) {
+    is_fair_reason(updated_shapes(old @atlas.shapes, starter.atlas.shapes), flaw)
+  }
+
   claim if fails { identical(self, old self) }
   claim if succeeds {
     if @update_from(starter) returns left { left.is_empty() }
