@@ -54,9 +54,10 @@ has only been tried in Chromium.
    the shapes that mislead.
 7. **An edit can't break the set.** One is refused if it names a missing part or variant, links a
    shape to itself, puts a character inside itself, gives one more than 24 pieces counting itself, or
-   deletes a shape that another uses. Nor can it undo another tab's: if the entry has changed since the
-   form was opened, the form says so, fills in the fields that you left alone, and waits for you to try
-   again.
+   deletes a shape that another uses. In a file, a form or an update, a loop is refused as a loop, and
+   the character that's named is inside itself. Nor can an edit undo another tab's: if the entry has
+   changed since the form was opened, the form says so, fills in the fields that you left alone, and waits
+   for you to try again.
    - Each part is a field of its own. But where either tab has changed the layout, the layout and its
      parts are one field.
    - A part that you typed for a layout which you then left is no change, so going back to the saved layout
@@ -185,10 +186,13 @@ change what they find.
 - Following one gives just the pins that it was counted for, if the pins are still the same. It changes
   its own pin in place and no other, and changes nothing if that pin is no longer the one you saw.
 
-**Editing** (atlas.stet, characters.stet, pairs.stet, draft.stet, app.stet)
+**Editing** (atlas.stet, loops.stet, characters.stet, pairs.stet, draft.stet, app.stet)
 
 - Every set is *sound*: each part and linked variant exists, no shape is linked to itself or inside itself,
   none has more than 24 pieces, and each pair works both ways and joins two different shapes that exist.
+- When a set's shapes are refused for a loop, too many pieces, a missing part or a bad link, the character
+  that's named really has that flaw. If there's a loop, it's the one of those that's given. The other
+  refusals' reasons, such as a bad line or partner, are only tested, and may be given ahead of a loop.
 - In a set that you open, two shapes are paired just when either one's entry names the other.
 - Saving or deleting an entry is refused if it has changed since the form last read it. Adding one is
   refused if it's there already.
@@ -213,7 +217,7 @@ change what they find.
   takes apart, and the pairs that it lacks, once each. That the question shows those counts is only tested.
 - An update makes just those changes, as rule 18 gives them, and then there's nothing left to update.
 - It's refused just when the changes to make are no longer those that were counted, or would leave the set
-  unsound. Then nothing changes. Which character a refusal names is only tested.
+  unsound. Then nothing changes, and a character that the refusal names really has that flaw.
 
 **The study list** (notebook.stet)
 

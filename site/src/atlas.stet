@@ -3,6 +3,7 @@
 import ./places { Layout, Route, Slot, is_within }
 
 part atlas_lemmas
+part loops
 
 // This keeps searches quick. The busiest characters in everyday use have about a dozen.
 pub const max_pieces = 24
@@ -98,6 +99,7 @@ pub fn Atlas.of(take shapes: Map<Char, Shape>) -> Atlas {
   claim if fails flaw { is_fair_reason(shapes, flaw) }
   claim if succeeds { identical(result.shapes, shapes) }
 
+  check_for_loops(shapes)
   var pieces = Map<Char, List<Piece>>()
   for glyph, shape in shapes {
     check_links(shapes, glyph, shape)
@@ -147,6 +149,9 @@ fn check_links(shapes: Map<Char, Shape>, glyph: Char, shape: Shape) {
 
 // Opens each piece in turn, and adds its parts to the end of the list.
 pub fn take_apart(shapes: Map<Char, Shape>, whole: Char) -> List<Piece> {
+  // Whatever holds a loop has no end of pieces, and would get the blame for it.
+  proved require not has_a_loop(shapes)
+
   claim succeeds == comes_apart(shapes, whole)
   claim if succeeds { is_breakdown(shapes, whole, result) }
   claim if succeeds { result.size <= max_pieces and result.all_distinct(it => it) }
@@ -171,7 +176,6 @@ pub fn take_apart(shapes: Map<Char, Shape>, whole: Char) -> List<Piece> {
     parts = parts_of(shapes, pieces[opened])
     prove every part in parts { glyph_at(shapes, whole, part.route) == part.glyph }
     prove every part in parts { not pieces.has(part) }
-    if parts.any(part => part.glyph == whole) { fail Flaw.inside_itself(whole) }
     pieces.append(parts)
     proof no_breakdown_is_shorter(shapes, whole, pieces)
     if pieces.size > max_pieces { fail Flaw.too_many_pieces(whole) }

@@ -39,6 +39,16 @@ test "a character can't be inside itself, even at one remove" {
   expect Atlas.of(shapes_of(rows)) fails Flaw.inside_itself('木')
 }
 
+test "a loop through 20,000 shapes is found, and what only holds it isn't blamed" {
+  glyphs = List.filled_by(20000, at => Char.of(0x20000 + at) else panic("these are all characters"))
+  var rows: List<(Char, Shape)> = [('林', beside(glyphs[0], '木')), ('木', Shape {})]
+  for at, glyph in glyphs {
+    rows.push((glyph, beside('木', glyphs[(at + 1) % glyphs.size])))
+  }
+
+  expect Atlas.of(shapes_of(rows)) fails Flaw.inside_itself('𠀀')
+}
+
 test "a character with too many pieces is refused" {
   // These have 1, 3, 7, 15 and 23 pieces, and one more part makes 25.
   var rows: List<(Char, Shape)> = [

@@ -1,8 +1,8 @@
 // The editable set: an Atlas of shapes, and beside it what each character means, and which shapes
 // are easily mistaken for each other.
 import ./atlas {
-  Atlas, Flaw, Shape, adds_no_parts, is_fair_reason, is_sound, sound_if_it_adds_no_parts,
-  take_apart,
+  Atlas, Flaw, Shape, adds_no_parts, check_for_loops, is_fair_reason, is_sound,
+  sound_if_it_adds_no_parts, take_apart,
 }
 import ./pairs { Pairs }
 import ./search { Pin, is_candidate, still_found_if_it_only_gains }
@@ -193,7 +193,8 @@ pub fn Characters.save(edit self, entry: Entry, seen: Entry?) fails Flaw | Refus
   shapes = with_shape(@atlas.shapes, entry)
   proof sound_if_it_adds_no_parts(@atlas, shapes)
 
-  // Any new loop goes through this entry, so trying it first puts the blame in the right place.
+  // Any new flaw comes from this entry, so trying it first puts the blame in the right place.
+  check_for_loops(shapes, suspects: [entry.glyph])
   _ = take_apart(shapes, entry.glyph)
   @atlas = Atlas.of(shapes)
   @glosses[entry.glyph] = entry.gloss

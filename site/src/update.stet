@@ -94,13 +94,7 @@ pub fn Characters.update(edit self, starter: Characters, seen: Update) fails Fla
   shapes = updated_shapes(@atlas.shapes, starter.atlas.shapes)
 
   // Any new loop goes through one of these, so trying them first puts the blame in the right place.
-  // One that only holds a loop seems to have too many pieces, which is left for Atlas.of to say.
-  for glyph in seen.taken_apart {
-    prove seen.taken_apart.has(glyph)
-    prove shapes.has(glyph)
-    _ = take_apart(shapes, glyph) catch :too_many_pieces(_) { continue }
-  }
-
+  check_for_loops(shapes, suspects: seen.taken_apart)
   @atlas = Atlas.of(shapes)
   proof still_found_if_it_only_gains(old @atlas, @atlas)
   @glosses = updated_glosses(@glosses, starter.glosses, seen.taken_apart)
