@@ -1,4 +1,4 @@
-import test_tabs { BrowserTab, css, open_tab }
+import test_tabs { BrowserTab, css, open_tab, wait }
 import ./reader { FullFonts, glyphs_in }
 import ./set_file { read_set }
 import ./spare_font/install { Fonts }
@@ -491,4 +491,36 @@ test "when both shapes of a pair are deleted, Undo in the wrong order doesn't lo
   undo(tab, 2)
   undo(tab, 1)
   expect saved_partners(tab, '土') == ['干', '士']
+}
+
+const phone_height = 560
+
+fn open_on_a_phone(address: Str) -> BrowserTab {
+  tab = open_tab(address)
+  tab.resize(390, phone_height)
+  tab
+}
+
+// The dialog scrolls, and hides whatever is beyond its edges.
+fn is_refusal_in_view(tab: BrowserTab) -> Bool {
+  wait(1s)
+  (refusal, frame) = (tab.bounding_box(css("form .alert")), tab.bounding_box(css("dialog")))
+  max(frame.y, 0.0) <= refusal.y
+    and refusal.y + refusal.height <= min(frame.y + frame.height, F64(phone_height))
+    and not tab.overflows_horizontally(css("dialog"))
+}
+
+test "on a phone, a refusal comes into view each time that she presses Enter" {
+  set_time_limit(2m)
+  tab = open_on_a_phone("/?screen=set")
+  tab.click("Add a character")
+  tab.type("Character", "杏")
+  tab.type("Meaning", "apricot")
+  tab.press("enter")
+  expect tab.texts(css("form .alert")) == ["Choose one character for the left part."]
+  expect is_refusal_in_view(tab)
+  tab.scroll_by(css("dialog"), 0.0, -1000.0)
+  expect not is_refusal_in_view(tab)
+  tab.press("enter")
+  expect is_refusal_in_view(tab)
 }
