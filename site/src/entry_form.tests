@@ -524,3 +524,37 @@ test "on a phone, a refusal comes into view each time that she presses Enter" {
   tab.press("enter")
   expect is_refusal_in_view(tab)
 }
+
+type Obstacle = slip | loop_in_the_set | clash | deletion
+
+test "on a phone, each kind of refusal comes into view, however the form was sent" {
+  set_time_limit(2m)
+  (first, second) = (open_on_a_phone("/?at=林"), open_tab("/?at=林"))
+  first.store(:local, "characters", "木\n林 | beside 木木\n森 | stack 木林")
+  for tab in [first, second] { tab.click("Edit this entry") }
+  (obstacle, control) = each(
+    (Obstacle.slip, "Save"),
+    (Obstacle.slip, "Delete"),
+    (Obstacle.loop_in_the_set, "Readings"),
+    (Obstacle.clash, "Meaning"),
+    (Obstacle.clash, "Save"),
+    (Obstacle.deletion, "Delete"),
+  )
+
+  match obstacle {
+    :slip => first.type("Note", "a | b")
+    :loop_in_the_set => first.type("The left part", "森")
+    :clash => {
+      for field in ["Meaning", "Readings", "Note"] {
+        first.type(field, "Mine.")
+        second.paste(field, "Theirs".repeat(10))
+      }
+
+      second.click("Save")
+    }
+    :deletion => first.store(:local, "characters", "木")
+  }
+
+  if control is "Save" | "Delete" { first.click(control) } else { first.press_in(control, "enter") }
+  expect is_refusal_in_view(first)
+}
