@@ -111,7 +111,8 @@ has only been tried in Chromium.
     near miss that you keep isn't noted as found by your pins.
 17. **It works on a phone,** 390 px wide. The floating count says when there are near misses, each position
     button has a visible word, and every starter diagram fits the width. So do the five buttons of "Edit
-    the set", and the update's question.
+    the set", and the update's question. Whenever a form is refused, its reason comes into view, however
+    you sent it.
 18. **An update from the starter loses nothing of yours.** What you wrote is still there, pins that found
     a character still find it, and your pins and study list are left alone. It does three things:
     - It adds each starter entry that your set lacks, even one that you deleted, just as the starter has

@@ -52,6 +52,9 @@ view EntryForm(start: EntryDraft, original: Entry?) {
   // If another tab has got there first, the form takes in its change, so that she can try again.
   fn explain(refused: Problem) {
     @problem = refused
+
+    // If it were only just in view, at the bottom of the window, a toast could cover it.
+    Window.scroll_to("refusal")
     if not refused.is_out_of_date { return }
     before = copy (@seen else return)
     @seen = library.set.entry(before.glyph)
@@ -107,7 +110,7 @@ view EntryForm(start: EntryDraft, original: Entry?) {
         on.layout={choose_layout(value)}
       />
       if @problem is some(refused) {
-        <div class="alert danger" role="alert">
+        <div class="alert danger" role="alert" id="refusal">
           <p>{refused.message}</p>
           if refused.is_out_of_date and @seen is some(entry) {
             <Clashes saved={EntryDraft.of(entry)} fields={@clashes}/>

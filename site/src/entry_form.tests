@@ -525,6 +525,18 @@ test "on a phone, a refusal comes into view each time that she presses Enter" {
   expect is_refusal_in_view(tab)
 }
 
+test "on a phone, a refusal isn't left behind a toast" {
+  set_time_limit(2m)
+  tab = open_on_a_phone("/?at=森")
+  tab.click("Edit this entry")
+  tab.click("Delete")
+  tab.click("Add it to the set")
+  tab.press_in("Meaning", "enter")
+  expect is_refusal_in_view(tab)
+  refusal = tab.bounding_box(css("form .alert"))
+  expect refusal.y + refusal.height <= tab.bounding_box(css("[data-kind]")).y
+}
+
 type Obstacle = slip | loop_in_the_set | clash | deletion
 
 test "on a phone, each kind of refusal comes into view, however the form was sent" {
