@@ -570,3 +570,22 @@ test "on a phone, each kind of refusal comes into view, however the form was sen
   if control is "Save" | "Delete" { first.click(control) } else { first.press_in(control, "enter") }
   expect is_refusal_in_view(first)
 }
+
+test "a double click or a held Enter doesn't replace what she has had no time to read" {
+  set_time_limit(2m)
+  (first, second) = overtaken_form()
+  first.resize(390, phone_height)
+  first.type("Note", "Mine.")
+  if each(true, false) {
+    first.scroll_by(css("dialog"), 0.0, 1000.0)
+    first.double_click("Save")
+  } else {
+    first.key_down("enter")
+    first.key_repeat("enter")
+    first.key_up("enter")
+  }
+
+  expect second.texts(css(".note")) == ["Seen in chapter 3."] and is_refusal_in_view(first)
+  first.click("Save")
+  expect saved_build_and_note(first, '森').1 == "Mine."
+}
