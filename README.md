@@ -63,7 +63,8 @@ has only been tried in Chromium.
    - A part that you typed for a layout which you then left is no change, so going back to the saved layout
      brings back its parts as you had them. Nor is a space at either end of a field a change.
    - Where you both changed one field to different things, the form keeps yours. The refusal names the
-     field and shows what's saved in it, which your next Save replaces.
+     field and shows what's saved in it, which your next Save replaces. A double click or a held Enter
+     counts as one Save.
 8. **The set is replaced, reset or updated only after a yes.** If the saved set can't be read, the page
    says so and uses the starter. Download then gives the damaged text, to mend and open again, and edits
    are refused until you open a file or press Reset.

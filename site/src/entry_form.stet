@@ -36,6 +36,7 @@ view EntryForm(start: EntryDraft, original: Entry?) {
   var parts_of_saved_layout = copy start.parts
   var problem: Problem? = none
   var clashes = List<Field>()
+  live has_clash = not @clashes.is_empty()
   live title: Text = if @seen is none { "Add a character" } else { "Edit {@typed.glyph}" }
 
   // Layouts share the fields for parts, so what she types for one mustn't stay in the saved one.
@@ -101,7 +102,11 @@ view EntryForm(start: EntryDraft, original: Entry?) {
 
   // A stray click or Escape mustn't throw away what's been typed. An AlertDialog ignores the click.
   <dialog.AlertDialog aria-label={@title} on.close={close_unless_typed_in()}>
-    <form on.submit={save()}>
+    // A held Enter or a double click would save again before she could read what that replaces.
+    <form
+      on.submit={save()}
+      on.keydown.enter={if event.repeat and @has_clash { event.prevent_default() }}
+    >
       <h2>{@title}</h2>
       <Fields
         typed={edit @typed}
@@ -122,7 +127,12 @@ view EntryForm(start: EntryDraft, original: Entry?) {
           <button type="button" class="ghost delete" on.click={delete(entry)}>"Delete"</button>
         }
         <button type="button" on.click={@editing = none}>"Cancel"</button>
-        <button class="primary">"Save"</button>
+        <button
+          class="primary"
+          on.click={if event.click_count > 1 and @has_clash { event.prevent_default() }}
+        >
+          "Save"
+        </button>
       </footer>
     </form>
   </dialog.AlertDialog>
