@@ -93,7 +93,6 @@ proof fn a_part_is_one_deeper(
   shape = shapes[holder]
   if shape.parts.find(part) is some(at) {
     slot = shape.layout.slots[at]
-    holds_by_way_of(shapes, outer, [slot], part)
     prove every route: Route {
       if route.size == depth and glyph_at(shapes, outer, route) == holder {
         holds_at_depth(shapes, outer, part, depth + 1)
