@@ -26,7 +26,11 @@ task cover_the_set {
   for glyph in Fonts.missing(fixed_glyphs + library.set.atlas.shapes.keys()) { @missing.add(glyph) }
   Fonts.clear()
   @marked.clear()
-  cover(@missing.keys())
+
+  // How a browser fits a glyph to its pixels depends on the rest of the font, so these have their
+  // own.
+  cover(fixed_glyphs.filter(glyph => @missing.has(glyph)))
+  cover(@missing.difference(Set.of(fixed_glyphs)).keys())
 }
 
 task cover_what_is_named {

@@ -165,6 +165,10 @@ test "whatever her set is, the starter looks the same, and no entry, pin or card
   expect not mark.is_empty() and not starter_looks.has(mark) and looks_of("凹鬱缶") == [mark; 3]
   expect tab.texts(css(".no-font")) == [no_font("U+9B31"), no_font("U+51F9")]
   expect looks_of(fixed) == starter_looks
+
+  // The starter's font is always the same one, with nothing of hers in it.
+  starter_fonts = Fonts.add.calls.filter(call => call.args.drawn.has('木'))
+  expect starter_fonts.all(call => call.args.drawn.size == starter_looks.size)
   for glyph, shape in set.atlas.shapes {
     look = looks_of("{glyph}")[0]
     expect not look.is_empty()
