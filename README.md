@@ -193,8 +193,8 @@ change what they find.
 - Every set is *sound*: each part and linked variant exists, no shape is linked to itself or inside itself,
   none has more than 24 pieces, and each pair works both ways and joins two different shapes that exist.
 - When a set's shapes are refused for a loop, too many pieces, a missing part or a bad link, the character
-  that's named really has that flaw. If there's a loop, it's the one of those that's given. The other
-  refusals' reasons, such as a bad line or partner, are only tested, and may be given ahead of a loop.
+  that's named really has that flaw, and a loop is given ahead of the other three. Other reasons, such as
+  a bad line or partner, are only tested, and may be given ahead of a loop.
 - In a set that you open, two shapes are paired just when either one's entry names the other.
 - Saving or deleting an entry is refused if it has changed since the form last read it. Adding one is
   refused if it's there already.
@@ -205,8 +205,9 @@ change what they find.
   nothing if it's refused. Saving adds or removes only the pairs that you added or removed in the form.
 - When a form catches up with another tab (rule 7), each field that you changed stays as you have it, and
   every other takes what's saved. It takes each pair that the other tab changed, and leaves the rest.
-- The fields that it then picks out to show you are just those in which saving would replace the other
-  tab's change. That it catches up whenever it should, and how it shows those fields, are only tested.
+- It then picks out, to show you, each field in which saving would replace that change. It picks no other,
+  but for one that it picked last time and that still differs from what's saved. That it catches up whenever
+  it should, how it shows those fields, and going back to the saved layout are only tested.
 - Nothing on any screen replaces, resets or updates the set unless it asked a question and got a yes.
   This assumes Stet's experimental model of a page. What the question says is only tested, and so is that
   storing a single edit, which needs no yes, keeps the rest of the set and leaves a damaged one alone.

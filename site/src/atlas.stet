@@ -153,6 +153,7 @@ pub fn take_apart(shapes: Map<Char, Shape>, whole: Char) -> List<Piece> {
   proved require not has_a_loop(shapes)
 
   claim succeeds == comes_apart(shapes, whole)
+  claim if fails flaw { is_fair_reason(shapes, flaw) }
   claim if succeeds { is_breakdown(shapes, whole, result) }
   claim if succeeds { result.size <= max_pieces and result.all_distinct(it => it) }
 

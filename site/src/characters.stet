@@ -191,6 +191,7 @@ pub fn Characters.save(edit self, entry: Entry, seen: Entry?) fails Flaw | Refus
   if @entry(entry.glyph) != seen { fail Refusal.out_of_date(entry.glyph) }
   check_partners(@atlas.shapes, entry)
   shapes = with_shape(@atlas.shapes, entry)
+  prove seen?.shape != entry.shape or adds_no_parts(@atlas.shapes, shapes)
   proof sound_if_it_adds_no_parts(@atlas, shapes)
 
   // Any new flaw comes from this entry, so trying it first puts the blame in the right place.

@@ -173,9 +173,10 @@ pub fn EntryDraft.clashes(
           == replaces_a_change(@parts[at], before.parts[at], now.parts[at], earlier.has(:part(at)))
       })
   } else {
-    result.has(:layout_and_parts)
-      == (not is_built_alike(self, now)
-        and (not is_built_alike(now, before) or earlier.has(:layout_and_parts)))
+    not result.any(field => field is :part(_))
+      and result.has(:layout_and_parts)
+        == (not is_built_alike(self, now)
+          and (not is_built_alike(now, before) or earlier.has(:layout_and_parts)))
   }
 
   // So each has something to show.
