@@ -1,27 +1,19 @@
 import test_tabs { BrowserTab, css, open_tab, wait }
-import ./reader { FullFonts, glyphs_in }
+import ./reader {
+  FullFonts, add_entry, fill_in, glyphs_in, open_form, open_two_forms, pair_with, type_and_save,
+}
 import ./set_file { read_set }
 import ./spare_font/install { Fonts }
 
 with test_tabs, Fonts = FullFonts {}
 
-fn fill_in(tab: BrowserTab, glyph: Str, top: Str, bottom: Str) {
-  tab.type("Character", glyph)
-  tab.type("Layout", "One over another")
-  tab.type("The top part", top)
-  tab.type("The bottom part", bottom)
-  tab.type("Meaning", "my own")
-}
-
 test "a new character is found by its parts, and outlasts a reload" {
   tab = open_tab("/?at=杏")
   tab.click("Add it to the set")
-  tab.type("Layout", "One over another")
-  tab.type("The top part", "tree")
+  fill_in(tab, "One over another", [("top", "tree")])
   tab.press("enter")
   tab.type("The bottom part", "口")
-  tab.type("Meaning", "apricot")
-  tab.click("Save")
+  type_and_save(tab, "Meaning", "apricot")
   tab.reload()
   expect tab.texts(css(".meaning")) == ["apricot"] and glyphs_in(tab, ".step-in") == "木口"
   tab.click("Pin 木 at the top")
@@ -34,11 +26,11 @@ test "a mistake is explained, and what was typed stays" {
   tab.click("Add it to the set")
   tab.click("Save")
   expect tab.texts(css("form .alert")) == ["Choose one character for the left part."]
-  fill_in(tab, "杏", "木", "凸")
-  tab.click("Save")
+  fill_in(tab, "One over another", [("top", "木"), ("bottom", "凸")])
+  type_and_save(tab, "Meaning", "my own")
   expect tab.texts(css("form .alert")) == ["杏 needs 凸, which isn't in the set. Add that first."]
-  fill_in(tab, "森", "木", "口")
-  tab.click("Save")
+  tab.type("The bottom part", "口")
+  type_and_save(tab, "Character", "森")
   expect tab.texts(css("form .alert")) == ["森 is in the set already."]
     and tab.value("Meaning") == "my own"
   tab.click("Cancel")
@@ -49,11 +41,8 @@ test "a mistake is explained, and what was typed stays" {
 test "a character can't be put inside itself, or deleted while it's used" {
   tab = open_tab("/?at=木")
   tab.click("Edit this entry")
-  tab.type("Layout", "One over another")
-  tab.type("The top part", "森")
-  tab.type("The bottom part", "口")
-  tab.type("Note", "")
-  tab.click("Save")
+  fill_in(tab, "One over another", [("top", "森"), ("bottom", "口")])
+  type_and_save(tab, "Note", "")
   expect tab.texts(css("form .alert")) == ["木 would be inside itself."]
   tab.click("Delete")
   expect tab.texts(css("form .alert")) == ["木 can't be deleted while 禾 uses it."]
@@ -65,8 +54,7 @@ test "lookalikes match each other only once they've been linked" {
   expect glyphs_in(tab, ".candidates") == "次姿凍盗資"
   tab.click("Edit this entry")
   tab.type("Variant form of", "氷")
-  tab.type("Note", "Ice.")
-  tab.click("Save")
+  type_and_save(tab, "Note", "Ice.")
   expect glyphs_in(tab, ".candidates") == "氷次姿凍盗資"
 }
 
@@ -87,10 +75,9 @@ test "two tabs that edit at once both keep their work" {
   (first, second) = (open_tab("/?at=杏"), open_tab("/?at=呆"))
   first.click("Add it to the set")
   second.click("Add it to the set")
-  fill_in(first, "杏", "木", "口")
-  fill_in(second, "呆", "口", "木")
-  first.click("Save")
-  second.click("Save")
+  fill_in(first, "One over another", [("top", "木"), ("bottom", "口")])
+  fill_in(second, "One over another", [("top", "口"), ("bottom", "木")])
+  for tab in [first, second] { type_and_save(tab, "Meaning", "my own") }
   second.visit("/?screen=set")
   expect glyphs_in(second, "tbody").starts_with("呆杏")
   expect second.texts(css("hgroup p"))
@@ -106,12 +93,9 @@ test "a saved set that's damaged gives way to the starter, and says so" {
 }
 
 test "a deletion keeps the edits that came before it" {
-  tab = open_tab("/?at=杏")
-  tab.click("Add it to the set")
-  fill_in(tab, "杏", "木", "口")
-  tab.click("Save")
-  tab.visit("/?at=森")
-  tab.click("Edit this entry")
+  tab = open_tab("/")
+  add_entry(tab, '杏', "One over another", [("top", "木"), ("bottom", "口")], meaning: "my own")
+  open_form(tab, '森')
   tab.click("Delete")
   tab.reload()
   expect tab.texts(css("h1")) == ["森 isn't in this set"]
@@ -124,29 +108,19 @@ test "a late Undo doesn't replace what another tab has added since" {
   first.click("Edit this entry")
   first.click("Delete")
   second.click("Add it to the set")
-  fill_in(second, "森", "木", "林")
-  second.click("Save")
+  fill_in(second, "One over another", [("top", "木"), ("bottom", "林")])
+  type_and_save(second, "Meaning", "my own")
   first.click("Undo")
   expect first.is_visible("森 is in the set already.")
     and first.texts(css(".meaning")) == ["my own"]
 }
 
-// The first tab opens the form for 森, and then the second saves a note on it.
-fn overtaken_form() -> (BrowserTab, BrowserTab) {
-  (first, second) = (open_tab("/?at=森"), open_tab("/?at=森"))
-  first.click("Edit this entry")
-  second.click("Edit this entry")
-  second.type("Note", "Seen in chapter 3.")
-  second.click("Save")
-  (first, second)
-}
-
 const out_of_date = "森 was changed or deleted since you opened it. Look it over, and try again."
 
 test "a form that was left open doesn't undo what another tab has saved since" {
-  (first, second) = overtaken_form()
-  first.type("Meaning", "deep woods")
-  first.click("Save")
+  (first, second) = open_two_forms('森')
+  type_and_save(second, "Note", "Seen in chapter 3.")
+  type_and_save(first, "Meaning", "deep woods")
   expect second.texts(css(".note")) == ["Seen in chapter 3."]
   expect first.texts(css("form .alert")) == [out_of_date]
   expect first.value("Note") == "Seen in chapter 3." and first.value("Meaning") == "deep woods"
@@ -155,7 +129,8 @@ test "a form that was left open doesn't undo what another tab has saved since" {
 }
 
 test "a form that was left open doesn't delete what she hasn't seen, and Undo brings all of it back" {
-  (first, second) = overtaken_form()
+  (first, second) = open_two_forms('森')
+  type_and_save(second, "Note", "Seen in chapter 3.")
   first.click("Delete")
   expect second.texts(css(".note")) == ["Seen in chapter 3."]
   first.click("Delete")
@@ -165,7 +140,8 @@ test "a form that was left open doesn't delete what she hasn't seen, and Undo br
 }
 
 test "a form that was left open says so before it brings back a deleted character" {
-  (first, second) = overtaken_form()
+  (first, second) = open_two_forms('森')
+  type_and_save(second, "Note", "Seen in chapter 3.")
   second.click("Edit this entry")
   second.click("Delete")
   first.click("Save")
@@ -175,13 +151,6 @@ test "a form that was left open says so before it brings back a deleted characte
   expect second.texts(css(".meaning")) == ["forest"]
 }
 
-fn open_two_forms(glyph: Char) -> (BrowserTab, BrowserTab) {
-  (first, second) = (open_tab("/?at={glyph}"), open_tab("/?at={glyph}"))
-  first.click("Edit this entry")
-  second.click("Edit this entry")
-  (first, second)
-}
-
 // The entry as it's stored, as in ("stack 木林", "A note.").
 fn saved_build_and_note(tab: BrowserTab, glyph: Char) -> (Text, Text) {
   entry = read_set(tab.stored(:local, "characters") else "").entry(glyph) else return ("", "")
@@ -189,16 +158,10 @@ fn saved_build_and_note(tab: BrowserTab, glyph: Char) -> (Text, Text) {
   ("{entry.shape.layout.name} {parts}", entry.gloss.note)
 }
 
-fn choose_one_tree_over_two(tab: BrowserTab) {
-  tab.type("Layout", "One over two")
-  for slot in ["bottom left", "bottom right"] { tab.type("The {slot} part", "木") }
-}
-
 test "two tabs that change different parts both keep their work" {
   (first, second) = open_two_forms('俺')
   first.type("The left part", "人")
-  second.type("The bottom right part", "申")
-  second.click("Save")
+  type_and_save(second, "The bottom right part", "申")
   first.click("Save")
   expect first.texts(css("form .alert")) == [out_of_date.replace("森", "俺")]
   expect ["left", "top right", "bottom right"].map(slot => first.value("The {slot} part"))
@@ -209,11 +172,10 @@ test "two tabs that change different parts both keep their work" {
 
 test "a part that she typed for a layout which she then left is no change" {
   (first, second) = open_two_forms('森')
-  first.type("Layout", "Three down")
-  first.type("The bottom part", "木")
+  fill_in(first, "Three down", [("bottom", "木")])
   first.type("Layout", "One over another")
   first.type("Note", "Mine.")
-  choose_one_tree_over_two(second)
+  fill_in(second, "One over two", [("bottom left", "木"), ("bottom right", "木")])
   second.click("Save")
   first.click("Save")
   expect first.texts(css("form .alert")) == [out_of_date]
@@ -224,12 +186,10 @@ test "a part that she typed for a layout which she then left is no change" {
 test "going back to the saved layout brings back its parts, as she left them" {
   (first, second) = open_two_forms('森')
   first.type("The top part", "口")
-  first.type("Layout", "Three down")
-  first.type("The middle part", "日")
+  fill_in(first, "Three down", [("middle", "日")])
   first.type("Layout", "One over another")
   expect ["top", "bottom"].map(slot => first.value("The {slot} part")) == ["口", "林"]
-  second.type("The bottom part", "木")
-  second.click("Save")
+  type_and_save(second, "The bottom part", "木")
   first.click("Save")
   expect first.texts(css("form .alert")) == [out_of_date]
   first.click("Save")
@@ -239,11 +199,9 @@ test "going back to the saved layout brings back its parts, as she left them" {
 test "going back to the saved layout doesn't bring back a part that another tab has replaced" {
   (first, second) = open_two_forms('森')
   first.type("Layout", "Side by side")
-  second.type("The top part", "口")
-  second.click("Save")
+  type_and_save(second, "The top part", "口")
   first.click("Save")
-  first.type("Layout", "One over another")
-  first.click("Save")
+  type_and_save(first, "Layout", "One over another")
   expect saved_build_and_note(first, '森').0 == "stack 口林"
 }
 
@@ -251,9 +209,8 @@ test "where both tabs changed a field, the refusal shows what her next Save woul
   (first, second) = open_two_forms('森')
   first.type("The bottom part", "木")
   first.type("Note", "Mine.")
-  choose_one_tree_over_two(second)
-  second.type("Note", "Seen in chapter 3.")
-  second.click("Save")
+  fill_in(second, "One over two", [("bottom left", "木"), ("bottom right", "木")])
+  type_and_save(second, "Note", "Seen in chapter 3.")
   first.click("Save")
   expect saved_build_and_note(first, '森') == ("two_below 木木木", "Seen in chapter 3.")
   expect first.texts(css("form .alert li"))
@@ -289,20 +246,17 @@ test "whichever field both tabs change, she's shown it, unless they changed it t
 }
 
 test "a second refusal still shows a clash that stands, with what's saved now" {
-  (first, second) = overtaken_form()
+  (first, second) = open_two_forms('森')
+  type_and_save(second, "Note", "Seen in chapter 3.")
   first.type("Note", "Mine.")
-  first.type("Meaning", "grove")
-  first.click("Save")
+  type_and_save(first, "Meaning", "grove")
   second.click("Edit this entry")
-  second.type("Meaning", "deep woods")
-  second.click("Save")
+  type_and_save(second, "Meaning", "deep woods")
   first.click("Save")
   expect first.texts(css("form .alert li")) == ["Meaning: deep woods", "Note: Seen in chapter 3."]
   second.click("Edit this entry")
-  second.type("Note", "Seen in chapter 4.")
-  second.click("Save")
-  first.type("Meaning", "deep woods")
-  first.click("Save")
+  type_and_save(second, "Note", "Seen in chapter 4.")
+  type_and_save(first, "Meaning", "deep woods")
   expect first.texts(css("form .alert li")) == ["Note: Seen in chapter 4."]
   expect saved_build_and_note(first, '森').1 == "Seen in chapter 4."
 }
@@ -311,8 +265,7 @@ test "an entry is said to be saved only if it was" {
   tab = open_tab("/?at=森")
   tab.set_storage_full(true)
   tab.click("Edit this entry")
-  tab.type("Meaning", "deep woods")
-  tab.click("Save")
+  type_and_save(tab, "Meaning", "deep woods")
   expect not tab.is_visible("森 is saved.")
   tab.set_storage_full(false)
   tab.click("Edit this entry")
@@ -417,8 +370,7 @@ fn saved_partners(tab: BrowserTab, glyph: Char) -> List<Char> {
 
 test "a pair is added by lookup in one shape's form, and removed in the other's" {
   tab = open_form_of_soil()
-  tab.type(partners_field, "craft")
-  tab.press("enter")
+  pair_with(tab, "craft")
   expect partners_in_form(tab) == "士干工"
   tab.click("Save")
   tab.click("Edit 工")
@@ -451,15 +403,13 @@ test "Escape asks before it throws away a change to the pairs, or one that's hal
 
 test "a form that catches up keeps each tab's changes to the pairs" {
   (first, second) = (open_form_of_soil(), open_tab("/?screen=set"))
-  first.type(partners_field, "王")
-  first.press("enter")
+  pair_with(first, "王")
   first.click("Remove: 干")
   second.click("Edit 士")
   second.click("Remove: 土")
   second.click("Save")
   second.click("Edit 工")
-  second.type(partners_field, "土")
-  second.press("enter")
+  pair_with(second, "土")
   second.click("Save")
   first.click("Save")
   expect saved_partners(first, '土') == ['干', '工'] and partners_in_form(first) == "工王"
@@ -469,8 +419,7 @@ test "a form that catches up keeps each tab's changes to the pairs" {
 
 test "a form that brings back a deleted shape doesn't bring back a pair that another tab removed" {
   (first, second) = (open_form_of_soil(), open_tab("/?screen=set"))
-  first.type(partners_field, "王")
-  first.press("enter")
+  pair_with(first, "王")
   second.click("Edit 士")
   second.click("Remove: 土")
   second.click("Save")
@@ -573,7 +522,8 @@ test "on a phone, each kind of refusal comes into view, however the form was sen
 
 test "a double click or a held Enter doesn't replace what she has had no time to read" {
   set_time_limit(2m)
-  (first, second) = overtaken_form()
+  (first, second) = open_two_forms('森')
+  type_and_save(second, "Note", "Seen in chapter 3.")
   first.resize(390, phone_height)
   first.type("Note", "Mine.")
   if each(true, false) {

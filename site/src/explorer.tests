@@ -1,5 +1,5 @@
 import test_tabs { BrowserTab, css, open_tab, wait }
-import ./reader { FullFonts, glyphs_in }
+import ./reader { FullFonts, add_entry, glyphs_in, pair_with, type_and_save }
 import ./spare_font/install { Fonts }
 import ./starter { starter_set }
 
@@ -47,18 +47,10 @@ test "the same parts come first among the steps sideways, and have the caution e
   expect glyphs_in(tab, ".step-sideways") == "未" and tab.count(css(".step-sideways .caution")) == 1
 }
 
-fn add_entry(tab: BrowserTab, glyph: Str, layout: Str, parts: [(Str, Str)]) {
-  tab.visit("/?at={glyph}")
-  tab.click("Add it to the set")
-  tab.type("Layout", layout)
-  for (slot, part) in parts { tab.type("The {slot} part", part) }
-  tab.click("Save")
-}
-
 test "added entries that share both ends list each other once, under a different middle" {
   tab = open_tab("/")
-  add_entry(tab, "宋", "One over another", [("top", "宀"), ("bottom", "木")])
-  add_entry(tab, "寀", "Three down", [("top", "宀"), ("middle", "爫"), ("bottom", "木")])
+  add_entry(tab, '宋', "One over another", [("top", "宀"), ("bottom", "木")])
+  add_entry(tab, '寀', "Three down", [("top", "宀"), ("middle", "爫"), ("bottom", "木")])
   for (from, to) in [("寀", "宋"), ("宋", "寀")] {
     tab.visit("/?at={from}")
     expect tab.texts(css(".step-sideways h3"))
@@ -101,16 +93,11 @@ test "an entry's page links to its own partners, with the caution" {
   expect tab.count(css(".partners .caution")) == 1 and tab.count(css(".variants")) == 0
 }
 
-fn pair_with(tab: BrowserTab, partner: Str) {
-  tab.click("Edit this entry")
-  tab.type("Easily mistaken for", partner)
-  tab.press("enter")
-  tab.click("Save")
-}
-
 test "a new pair shows on both pages and no other, until either form removes it" {
   tab = open_tab("/?at=水")
+  tab.click("Edit this entry")
   pair_with(tab, "冫")
+  tab.click("Save")
   expect partners_shown(tab, '氵') == "冫" and partners_shown(tab, '冫') == "氵水"
   tab.click("Edit this entry")
   tab.click("Remove: 水")
@@ -130,9 +117,10 @@ test "deleting a shape removes its pairs, and Undo restores them" {
 test "a note that's saved from an old form keeps the pair that another tab has made" {
   (first, second) = (open_tab("/?at=土"), open_tab("/?at=工"))
   first.click("Edit this entry")
+  second.click("Edit this entry")
   pair_with(second, "土")
-  first.type("Note", "Look at the bars.")
-  first.click("Save")
+  second.click("Save")
+  type_and_save(first, "Note", "Look at the bars.")
   first.click("Save")
   expect first.texts(css(".note")) == ["Look at the bars."]
   expect glyphs_in(first, ".partners") == "士工"

@@ -1,30 +1,14 @@
 import test_tabs { BrowserTab, css, open_tab }
-import ./reader { FullFonts, glyphs_in }
+import ./reader { FullFonts, glyphs_in, pair_with, part_cards, pin_all }
 import ./spare_font/install { Fonts }
 
 with test_tabs, Fonts = FullFonts {}
-
-// Pins each shape in turn, and then presses a position button on each of the first few.
-fn pin_all(tab: BrowserTab, glyphs: Str, places: [Str] = []) {
-  for glyph in glyphs.chars {
-    tab.visit("/?at={glyph}")
-    tab.click("Pin this shape")
-  }
-
-  for index, place in places { tab.click("Pin {index + 1}: {place}") }
-}
 
 // Each suggestion's label, and then its count.
 fn offered(tab: BrowserTab) -> List<Text> { tab.texts(css(".suggestion > *")) }
 
 fn shown_for(tab: BrowserTab, number: Int) -> Text {
   glyphs_in(tab, ".near-misses ul:nth-of-type({number}) a")
-}
-
-// The oldest comes first.
-fn part_cards(tab: BrowserTab) -> List<Text> {
-  tab.click("Study list")
-  tab.texts(css(".parts .answer button")).reversed()
 }
 
 test "a misread piece leads to the right character, which isn't said to be found until it is" {
@@ -40,6 +24,7 @@ test "a misread piece leads to the right character, which isn't said to be found
   expect glyphs_in(tab, ".pins") == "衤刀" and glyphs_in(tab, ".candidates") == "初"
   expect tab.texts(css(".phrase")) == ["“robe” on the left", "sword anywhere"]
   expect part_cards(tab) == ["Pin 礻 on the left", "Pin 刀 anywhere", "Pin 衤 on the left"]
+  tab.click("Study list")
   expect glyphs_in(tab, ".kept") == "初" and tab.count(css(".clues")) == 0
 }
 
@@ -92,8 +77,7 @@ test "a linked form's partner isn't offered until she pairs it with the pinned s
   expect offered(tab)[0] == "Take out 水"
   tab.click("Explore 水")
   tab.click("Edit this entry")
-  tab.type("Easily mistaken for", "two drops")
-  tab.press("enter")
+  pair_with(tab, "two drops")
   tab.click("Save")
   for _ in 0..2 {
     expect offered(tab)[..2] == ["Try 冫 for 水", "4 new"] and shown_for(tab, 1) == "次姿盗資"

@@ -1,10 +1,11 @@
-// What the page tests have in common.
-import test_tabs { BrowserTab, css }
+// What the page tests have in common: the things that a reader does, and what she then sees.
+import test_tabs { BrowserTab, css, open_tab }
 import ./spare_font/install { Fonts }
 import ./spare_font/strokes { Stroke }
 
 pub const first_starter_text: Str = embed "first_starter.txt"
 
+// A device that has every character, so that no real browser is needed to measure them.
 pub data FullFonts {}
 
 pub FullFonts is Fonts {
@@ -24,3 +25,70 @@ pub fn open_file(tab: BrowserTab, text: Str) {
 }
 
 pub fn size_shown(tab: BrowserTab) -> Text { tab.texts(css("hgroup p"))[0].cut('.').0 }
+
+// Pins each shape in turn, and then presses a position button on each of the first few.
+pub fn pin_all(tab: BrowserTab, glyphs: Str, places: [Str] = []) {
+  for glyph in glyphs.chars {
+    tab.visit("/?at={glyph}")
+    tab.click("Pin this shape")
+  }
+
+  for index, place in places { tab.click("Pin {index + 1}: {place}") }
+}
+
+// What each part's card offers to pin, oldest first. It leaves the tab on the first screen.
+pub fn part_cards(tab: BrowserTab) -> List<Text> {
+  tab.click("Study list")
+  buttons = tab.texts(css(".parts .answer button"))
+  tab.click("Explore")
+  buttons.reversed()
+}
+
+pub fn open_form(tab: BrowserTab, glyph: Char) {
+  tab.visit("/?at={glyph}")
+  tab.click("Edit this entry")
+}
+
+pub fn open_two_forms(glyph: Char) -> (BrowserTab, BrowserTab) {
+  (first, second) = (open_tab("/?at={glyph}"), open_tab("/?at={glyph}"))
+  first.click("Edit this entry")
+  second.click("Edit this entry")
+  (first, second)
+}
+
+// `parts` has slots and what to type in them, as in [("top", "木"), ("bottom", "口")].
+pub fn fill_in(tab: BrowserTab, layout: Str, parts: [(Str, Str)]) {
+  tab.type("Layout", layout)
+  for (slot, part) in parts { tab.type("The {slot} part", part) }
+}
+
+pub fn type_and_save(tab: BrowserTab, field: Str, text: Str) {
+  tab.type(field, text)
+  tab.click("Save")
+}
+
+pub fn add_entry(
+  tab: BrowserTab,
+  glyph: Char,
+  layout: Str,
+  parts: [(Str, Str)],
+  meaning: Str = "",
+) {
+  tab.visit("/?at={glyph}")
+  tab.click("Add it to the set")
+  fill_in(tab, layout, parts)
+  type_and_save(tab, "Meaning", meaning)
+}
+
+// Adds a partner in the form that's open, without saving.
+pub fn pair_with(tab: BrowserTab, partner: Str) {
+  tab.type("Easily mistaken for", partner)
+  tab.press("enter")
+}
+
+pub fn open_with(saved_set: Str) -> BrowserTab {
+  tab = open_tab("/?screen=set")
+  tab.store(:local, "characters", saved_set)
+  tab.reload()
+  tab
+}

@@ -1,18 +1,14 @@
 import test_tabs { BrowserTab, css, open_tab }
-import ./reader { FullFonts, first_starter_text, glyphs_in, open_file, size_shown }
+import ./reader {
+  FullFonts, add_entry, fill_in, first_starter_text, glyphs_in, open_file, open_form, open_with,
+  pair_with, pin_all, size_shown, type_and_save,
+}
 import ./set_file { write_set }
 import ./spare_font/install { Fonts }
 
 with test_tabs, Fonts = FullFonts {}
 
 const button = "Update from the starter"
-
-fn open_with(saved_set: Str) -> BrowserTab {
-  tab = open_tab("/?screen=set")
-  tab.store(:local, "characters", saved_set)
-  tab.reload()
-  tab
-}
 
 // Presses the button, and leaves its question open.
 fn question(tab: BrowserTab) -> Text {
@@ -24,16 +20,6 @@ fn question(tab: BrowserTab) -> Text {
 fn count_shown(tab: BrowserTab) -> Text {
   tab.click("Explore")
   tab.texts(css(".count"))[0]
-}
-
-fn pin(tab: BrowserTab, glyph: Char) {
-  tab.visit("/?at={glyph}")
-  tab.click("Pin this shape")
-}
-
-fn open_form(tab: BrowserTab, glyph: Char) {
-  tab.visit("/?at={glyph}")
-  tab.click("Edit this entry")
 }
 
 fn downloaded_lines(tab: BrowserTab) -> List<Text> {
@@ -51,8 +37,7 @@ test "with nothing saved there's nothing to update" {
 test "the first starter is brought up to date by a yes, and by nothing else" {
   set_time_limit(2m)
   tab = open_with(first_starter_text)
-  pin(tab, '灬')
-  tab.click("Pin 1: Bottom")
+  pin_all(tab, "灬", places: ["Bottom"])
   expect count_shown(tab) == "10 candidates"
   expect question(tab) == "Add 19 entries, take 6 apart and add 15 pairs?"
   tab.click("Cancel")
@@ -70,8 +55,7 @@ test "the first starter is brought up to date by a yes, and by nothing else" {
   tab.visit("/?at=鳥")
   expect tab.has_text(css(".note"), "dots aren't fire")
   tab.click("Clear pins")
-  for glyph in "礻刀".chars { pin(tab, glyph) }
-  tab.click("Pin 1: Left")
+  pin_all(tab, "礻刀", places: ["Left"])
   expect tab.is_visible("Try 衤 for 礻")
 }
 
@@ -79,21 +63,13 @@ test "her own edits leave nothing to update, and outlast an update of what she d
   set_time_limit(2m)
   tab = open_tab("/")
   open_form(tab, '木')
-  tab.type("Meaning", "wood")
-  tab.click("Save")
+  type_and_save(tab, "Meaning", "wood")
   open_form(tab, '森')
-  tab.type("Layout", "One over two")
-  for slot in ["bottom left", "bottom right"] { tab.type("The {slot} part", "木") }
+  fill_in(tab, "One over two", [("bottom left", "木"), ("bottom right", "木")])
   tab.click("Save")
-  tab.visit("/?at=杏")
-  tab.click("Add it to the set")
-  tab.type("Layout", "One over another")
-  tab.type("The top part", "木")
-  tab.type("The bottom part", "口")
-  tab.click("Save")
+  add_entry(tab, '杏', "One over another", [("top", "木"), ("bottom", "口")])
   open_form(tab, '工')
-  tab.type("Easily mistaken for", "土")
-  tab.press("enter")
+  pair_with(tab, "土")
   tab.click("Save")
   edited = downloaded_lines(tab)
   expect tab.is_disabled(button)
@@ -139,7 +115,7 @@ test "a small file gains the whole starter after its own entries, and the notebo
   tab.click("Use the file")
   tab.visit("/?at=杏")
   tab.click("Keep for study")
-  for _ in 0..2 { pin(tab, '木') }
+  pin_all(tab, "木木")
   expect count_shown(tab) == "0 candidates"
   notebook = tab.stored(:local, "notebook")
   expect question(tab) == "Add 583 entries, take 1 apart and add 15 pairs?"
@@ -203,8 +179,7 @@ test "an update that would break the set is refused before it asks, until she me
   )
   expect tab.count(css("dialog")) == 0 and tab.stored(:local, "characters") == clashing
   tab.click("Edit 木")
-  tab.type("Layout", "One piece")
-  tab.click("Save")
+  type_and_save(tab, "Layout", "One piece")
   expect question(tab) == "Add 583 entries, take 1 apart and add 15 pairs?"
 }
 
@@ -212,8 +187,7 @@ test "a yes keeps what another tab wrote while the question was open" {
   (first, second) = (open_with(four_lines), open_tab("/"))
   _ = question(first)
   open_form(second, '林')
-  second.type("Note", "Seen twice.")
-  second.click("Save")
+  type_and_save(second, "Note", "Seen twice.")
   first.click("Update")
   expect downloaded_lines(second)[1] == "林 | beside 木木 | grove |  |  | Seen twice."
   expect first.is_disabled(button) and second.is_disabled(button)
@@ -278,8 +252,7 @@ test "an update that the browser won't save says so, and keeps edits that weren'
   tab = open_with(four_lines)
   tab.set_storage_full(true)
   tab.click("Edit 木")
-  tab.type("Meaning", "timber")
-  tab.click("Save")
+  type_and_save(tab, "Meaning", "timber")
   _ = question(tab)
   tab.click("Update")
   expect tab.is_visible("Your latest edits to the set aren't saved. Download it to keep them.")

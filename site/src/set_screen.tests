@@ -1,5 +1,5 @@
 import test_tabs { BrowserTab, css, open_tab }
-import ./reader { FullFonts, glyphs_in, open_file, size_shown }
+import ./reader { FullFonts, glyphs_in, open_file, open_with, size_shown, type_and_save }
 import ./set_file { write_set }
 import ./spare_font/install { Fonts }
 import ./starter { starter_set }
@@ -62,8 +62,7 @@ test "a saved set that leaves 鬼 whole stays so, through an edit, until it's re
   tab.store(:local, "characters", "田\n儿\n厶\n鬼 | | ogre")
   tab.reload()
   tab.click("Edit this entry")
-  tab.type("Readings", "KI")
-  tab.click("Save")
+  type_and_save(tab, "Readings", "KI")
   expect tab.texts(css(".readings")) == ["KI"] and glyphs_in(tab, ".branches") == ""
   tab.click("Edit the set")
   expect size_shown(tab) == "4 characters and 0 other parts"
@@ -89,9 +88,7 @@ test "a reset that's canceled or dismissed keeps the edits" {
 }
 
 test "a saved set that's damaged can be reset, and a copy of it is kept" {
-  tab = open_tab("/?screen=set")
-  tab.store(:local, "characters", "林 | beside 木木")
-  tab.reload()
+  tab = open_with("林 | beside 木木")
   expect tab.count(css(".alert")) == 1
   tab.click("Reset")
   tab.click("Go back")
@@ -102,12 +99,9 @@ test "a saved set that's damaged can be reset, and a copy of it is kept" {
 }
 
 test "an ordinary edit doesn't replace a damaged set, and Download gives its text to mend" {
-  tab = open_tab("/?screen=set")
-  tab.store(:local, "characters", "木 || my tree\n林 | beside 木")
-  tab.reload()
+  tab = open_with("木 || my tree\n林 | beside 木")
   tab.click("Edit 交")
-  tab.type("Note", "A new note.")
-  tab.click("Save")
+  type_and_save(tab, "Note", "A new note.")
   expect tab.stored(:local, "characters") == "木 || my tree\n林 | beside 木"
   expect tab.texts(css("form .alert")) == [
     "That would replace your saved set, which couldn't be read. Download it to mend it, or Reset.",
@@ -128,8 +122,7 @@ fn attempt(tab: BrowserTab, way: Attempt) {
     :add => {
       tab.click("Add a character")
       tab.type("Character", "凸")
-      tab.type("Layout", "One piece")
-      tab.click("Save")
+      type_and_save(tab, "Layout", "One piece")
     }
     :change | :delete => {
       tab.click("Edit 転")
@@ -147,8 +140,7 @@ test "until she says yes, a saved set that can't be read stays as it is, and can
   tab = open_tab("/?screen=set")
   tab.click("Add a character")
   tab.type("Character", "凹")
-  tab.type("Layout", "One piece")
-  tab.click("Save")
+  type_and_save(tab, "Layout", "One piece")
   tab.click("Edit 凹")
   tab.click("Delete")
   tab.store(:local, "characters", damaged)

@@ -1,5 +1,5 @@
-import test_tabs { BrowserTab, css, open_tab }
-import ./reader { FullFonts, glyphs_in }
+import test_tabs { css, open_tab }
+import ./reader { FullFonts, glyphs_in, part_cards }
 import ./spare_font/install { Fonts }
 
 with test_tabs, Fonts = FullFonts {}
@@ -76,30 +76,22 @@ test "Undo brings a part back with the position that it was pinned in" {
   expect tab.texts(css(".parts .answer button")) == ["Pin 木 on the left"]
 }
 
-// What each part's card offers to pin. It leaves the tab on the first screen.
-fn cards(tab: BrowserTab) -> List<Text> {
-  tab.click("Study list")
-  buttons = tab.texts(css(".parts .answer button"))
-  tab.click("Explore")
-  buttons
-}
-
 test "a card keeps its position until another is chosen" {
   tab = open_tab("/?at=木")
   tab.click("Pin this shape")
-  expect cards(tab) == ["Pin 木 anywhere"]
+  expect part_cards(tab) == ["Pin 木 anywhere"]
   tab.click("Pin 1: Left")
   tab.click("Pin 1: one more")
   expect tab.texts(css(".phrase")) == ["tree on the left", "tree anywhere"]
-  expect cards(tab) == ["Pin 木 on the left"]
+  expect part_cards(tab) == ["Pin 木 on the left"]
   tab.click("Clear pins")
   tab.click("Pin this shape")
   tab.reload()
-  expect cards(tab) == ["Pin 木 on the left"]
+  expect part_cards(tab) == ["Pin 木 on the left"]
   tab.click("Pin 1: Top")
-  expect cards(tab) == ["Pin 木 at the top"]
+  expect part_cards(tab) == ["Pin 木 at the top"]
   tab.click("Pin 1: Anywhere")
-  expect cards(tab) == ["Pin 木 anywhere"]
+  expect part_cards(tab) == ["Pin 木 anywhere"]
 }
 
 test "no way of pinning without a position wipes the card's, even from another tab" {
@@ -109,7 +101,7 @@ test "no way of pinning without a position wipes the card's, even from another t
   second.click("Pin 木")
   second.click("Pin 木 anywhere")
   expect second.texts(css(".phrase")) == ["tree anywhere", "tree anywhere"]
-  expect cards(first) == ["Pin 木 on the right"]
+  expect part_cards(first) == ["Pin 木 on the right"]
 }
 
 test "Anywhere sets the card even on a pin that has no position already" {
@@ -117,7 +109,7 @@ test "Anywhere sets the card even on a pin that has no position already" {
   tab.click("Pin 木 on the left")
   tab.click("Pin 1: one more")
   tab.click("Pin 2: Anywhere")
-  expect cards(tab) == ["Pin 木 anywhere"]
+  expect part_cards(tab) == ["Pin 木 anywhere"]
 }
 
 test "turning off linked forms, or allowing any position, doesn't move a card" {
@@ -128,14 +120,14 @@ test "turning off linked forms, or allowing any position, doesn't move a card" {
   for row in [1, 3] {
     tab.click(css(".pins li:nth-child({row}) input"))
     expect not tab.is_checked(css(".pins li:nth-child({row}) input"))
-    expect cards(tab) == ["Pin 火 at the bottom"]
+    expect part_cards(tab) == ["Pin 火 at the bottom"]
   }
 
   tab.click("Pin 3: take out")
   tab.click("Pin 1: Left")
   tab.click("Pin 2: Left")
   tab.click("Allow any position (3)")
-  expect cards(tab) == ["Pin 火 on the left"]
+  expect part_cards(tab) == ["Pin 火 on the left"]
 }
 
 test "a study list that can't be read isn't passed off as an empty one" {

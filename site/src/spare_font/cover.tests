@@ -4,7 +4,7 @@ import ../atlas { Shape }
 import ../characters { Characters, Entry }
 import ../notebook { Notebook }
 import ../places { Layout }
-import ../reader { open_file }
+import ../reader { add_entry, open_file, type_and_save }
 import ../search { Pin }
 import ../set_file { read_set, write_set }
 import ./install { Fonts }
@@ -49,8 +49,7 @@ test "an edit or a small set doesn't change a starter character" {
   tab = open_tab("/?at=寺")
   starter_looks = looks_of("寺時待林字森")
   tab.click("Edit this entry")
-  tab.type("Layout", "One piece")
-  tab.click("Save")
+  type_and_save(tab, "Layout", "One piece")
   expect "寺時待".chars.all(glyph => Fonts.drawn.has(glyph))
   expect looks_of("寺時待林字森") == starter_looks
 
@@ -63,15 +62,6 @@ test "an edit or a small set doesn't change a starter character" {
   apricot = looks_of("杏")[0]
   expect apricot.size == 4 + 3
   expect apricot[..4].flatten().all(high => apricot[4..].flatten().all(low => high.y < low.y))
-}
-
-fn add_entry(tab: BrowserTab, glyph: Char, layout: Str, parts: [(Str, Str)]) {
-  tab.visit("/?at={glyph}")
-  tab.click("Add it to the set")
-  tab.type("Layout", layout)
-  for (slot, part) in parts { tab.type("The {slot} part", part) }
-  tab.focus("Note")
-  tab.click("Save")
 }
 
 fn no_font(code: Str) -> Text { "This device has no font for it. Its code is {code}." }
