@@ -3,8 +3,6 @@ import test_tabs { BrowserTab, css, open_tab }
 import ./spare_font/install { Fonts }
 import ./spare_font/strokes { Stroke }
 
-pub const first_starter_text: Str = embed "first_starter.txt"
-
 // A device that has every character, so that no real browser is needed to measure them.
 pub data FullFonts {}
 

@@ -1,4 +1,5 @@
 import ./places { Layout }
+import ./samples { expect_found }
 import ./set_file { read_set }
 import ./starter { starter_set }
 
@@ -107,47 +108,36 @@ test "the search agrees with a plain model on the whole starter set" {
   }
 }
 
-// These pins find just these characters, in any order.
-fn expect_found(atlas: Atlas, wanted: [(Char, Place)], glyphs: Str) {
-  pins = wanted.map(((glyph, place)) => Pin { glyph, place })
-  expect search(atlas, pins).map(it => it.glyph).sorted() == glyphs.chars.list().sorted()
-}
-
 test "a wrapper is found along each side that it runs along" {
-  atlas = starter_set().atlas
-  expect_found(atlas, [('辶', :bottom)], "道近進連運返迷込速謎")
-  expect_found(atlas, [('广', :left)], "麻魔磨摩床広店府庫")
+  expect_found([('辶', :bottom)], "道近進連運返迷込速謎")
+  expect_found([('广', :left)], "麻魔磨摩床広店府庫")
 }
 
 test "what's wrapped is found on the side that's left open, or in the middle of an arch" {
-  atlas = starter_set().atlas
-  expect_found(atlas, [('ナ', :left), ('口', :right)], "右若")
-  expect_found(atlas, [('丁', :right), ('口', :left)], "可奇")
-  expect_found(atlas, [('門', :outside), ('日', :middle)], "間闇簡")
-  expect_found(atlas, [('耳', :middle)], "聞撮")
-  expect_found(atlas, [('己', :top)], "起")
-  expect_found(atlas, [('首', :top)], "道導")
+  expect_found([('ナ', :left), ('口', :right)], "右若")
+  expect_found([('丁', :right), ('口', :left)], "可奇")
+  expect_found([('門', :outside), ('日', :middle)], "間闇簡")
+  expect_found([('耳', :middle)], "聞撮")
+  expect_found([('己', :top)], "起")
+  expect_found([('首', :top)], "道導")
 }
 
 test "wraps that disagree leave a piece in the middle" {
-  atlas = starter_set().atlas
-  expect_found(atlas, [('林', :right)], "麻")
-  expect_found(atlas, [('林', :left)], "")
-  expect_found(atlas, [('林', :middle)], "魔磨摩歴暦")
+  expect_found([('林', :right)], "麻")
+  expect_found([('林', :left)], "")
+  expect_found([('林', :middle)], "魔磨摩歴暦")
 }
 
 test "a wrap doesn't move a piece that has a position in that direction" {
-  atlas = starter_set().atlas
-  expect_found(atlas, [('辶', :top)], "導")
-  expect_found(atlas, [('亻', :left), ('口', :left)], "")
-  expect_found(atlas, [('木', :left), ('木', :right)], "林森禁麻魔磨摩歴暦")
+  expect_found([('辶', :top)], "導")
+  expect_found([('亻', :left), ('口', :left)], "")
+  expect_found([('木', :left), ('木', :right)], "林森禁麻魔磨摩歴暦")
 }
 
 test "an arch is on neither side, and one wrapper can't answer two pins" {
-  atlas = starter_set().atlas
-  expect_found(atlas, [('門', :left)], "")
-  expect_found(atlas, [('門', :right)], "")
-  expect_found(atlas, [('广', :left), ('广', :top)], "")
+  expect_found([('門', :left)], "")
+  expect_found([('門', :right)], "")
+  expect_found([('广', :left), ('广', :top)], "")
 }
 
 // This model says in words where each of a layout's parts is, and knows nothing of slots or routes.

@@ -1,8 +1,9 @@
 import test_tabs { BrowserTab, css, open_tab }
 import ./reader {
-  FullFonts, add_entry, fill_in, first_starter_text, glyphs_in, open_file, open_form, open_with,
-  pair_with, pin_all, size_shown, type_and_save,
+  FullFonts, add_entry, fill_in, glyphs_in, open_file, open_form, open_with, pair_with, pin_all,
+  size_shown, type_and_save,
 }
+import ./samples { first_starter_text }
 import ./set_file { write_set }
 import ./spare_font/install { Fonts }
 

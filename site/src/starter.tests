@@ -1,7 +1,6 @@
 import ./atlas { Atlas, Piece }
 import ./places { Place, Slot, is_at, place_of }
-import ./reader { first_starter_text }
-import ./search { Pin, search }
+import ./samples { expect_found, first_starter_text, found_in_starter }
 import ./set_file { write_set }
 
 test "the starter set is sound, and survives being saved" {
@@ -43,16 +42,6 @@ test "the starter has just these pairs, and none of them is a link" {
   expect set.entries().sum(entry => entry.partners.size) == 2 * wanted.size
 }
 
-// These pins find just these characters, in any order.
-fn expect_found(wanted: [(Char, Place)], glyphs: Str) {
-  expect found(wanted).sorted() == glyphs.chars.list().sorted()
-}
-
-fn found(wanted: [(Char, Place)]) -> List<Char> {
-  pins = wanted.map(((glyph, place)) => Pin { glyph, place })
-  search(starter_set().atlas, pins).map(it => it.glyph)
-}
-
 test "four dots at the bottom find 鳥 and 馬, whose notes say that they aren't fire" {
   expect_found([('灬', :bottom)], "鳥馬鳴騎騒照談淡炎灰点焦黒魚鯨")
   for glyph in "鳥馬".chars {
@@ -62,7 +51,7 @@ test "four dots at the bottom find 鳥 and 馬, whose notes say that they aren't
 }
 
 test "小 is at the bottom of 糸, and 人 is at the top of 金" {
-  (small, person) = (found([('小', :bottom)]), found([('人', :top)]))
+  (small, person) = (found_in_starter([('小', :bottom)]), found_in_starter([('人', :top)]))
   expect small.has('糸') and small.has('絵') and person.has('金') and person.has('銀')
 }
 
@@ -75,7 +64,7 @@ test "鬼 has three separate pieces, which a pinned 鬼 uses up" {
 
 test "目 is in 首" {
   expect_found([('辶', :anywhere), ('目', :anywhere)], "道導")
-  expect found([('目', :bottom)]).has('首')
+  expect found_in_starter([('目', :bottom)]).has('首')
 }
 
 test "the commonest characters in manga are found by their pieces" {
@@ -130,7 +119,7 @@ test "a saved set keeps the 重 that it has, even after an update" {
 test "the 田 of 重 is in the middle, and not at the top" {
   expect_found([('禾', :left), ('田', :middle)], "種")
   expect_found([('田', :middle)], "魚菓童重瞳鯨動魔鐘種働")
-  at_the_top = found([('田', :top)])
+  at_the_top = found_in_starter([('田', :top)])
   expect at_the_top.size == 13 and not "重動種働".chars.any(glyph => at_the_top.has(glyph))
   expect_found([('千', :anywhere), ('里', :anywhere)], "重動種働")
 }

@@ -1,4 +1,5 @@
 import ./places { Layout }
+import ./samples { Recipe, set_from }
 import ./search { Pin, search }
 import ./set_file { read_set, write_set }
 import ./starter { starter_set }
@@ -60,37 +61,8 @@ test "an update other than the one that she saw is refused, even if its counts a
 const few_glyphs: List<Char> = ['一', '二', '三', '四', '𠮟']
 const few_layouts: List<Layout> = [:whole, :whole, :beside, :stack3]
 
-data Recipe { glyph: u8, layout: u8, parts: [u8; 3], link: u8, partner: u8, flags: [Bool; 2] }
-
-// Each entry is made of earlier ones, and those that would be refused are left out.
-fn set_from(recipes: [Recipe], author: Words) -> Characters {
-  var set = Characters.of([])
-  for recipe in recipes {
-    (glyph, known) = (few_glyphs[recipe.glyph % 5], set.atlas.shapes.keys())
-    layout = if known.is_empty() { Layout.whole } else { few_layouts[recipe.layout % 4] }
-    entry = Entry {
-      glyph,
-      shape: Shape {
-        layout,
-        parts: recipe.parts[..layout.slots.size].map(pick => known[Int(pick) % known.size]),
-        variant_of: known.get(recipe.link % 8),
-        is_only_a_part: recipe.flags[0],
-      },
-      gloss: Gloss {
-        meaning: author,
-        readings: author,
-        note: if recipe.flags[1] { author } else { "" },
-      },
-      partners: Set.of(known.filter(other => known.get(recipe.partner % 4) == other)),
-    }
-
-    set.save(entry, none) catch _ { continue }
-  }
-
-  set
-}
-
-// The ticket's three steps, as they're worded, on a plain list. It counts what each one does.
+// An update on a plain list: it adds the entries that she lacks, takes apart those that she leaves
+// in one piece, and adds the pairs that she lacks. It counts what each of the three does.
 fn model_update(hers: [Entry], starter: [Entry]) -> (List<Entry>, [Int; 3]) {
   var entries = hers.list(), counts = [0, 0, 0]
   for offered in starter {
@@ -124,7 +96,8 @@ test "an update agrees with a plain model, and outlasts being saved" (
   own: [Recipe; 5],
   offered: [Recipe; 7],
 ) {
-  (before, starter) = (set_from(own, "hers"), set_from(offered, "starter"))
+  before = set_from(own, few_glyphs, few_layouts, author: "hers")
+  starter = set_from(offered, few_glyphs, few_layouts, author: "starter")
   (wanted, counts) = model_update(before.entries(), starter.entries())
   var set = copy before, is_sound_together = true
   _ = Characters.of(wanted) catch _ { is_sound_together = false }

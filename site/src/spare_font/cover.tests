@@ -1,12 +1,11 @@
 import json
 import test_tabs { BrowserTab, css, open_tab }
-import ../atlas { Shape }
-import ../characters { Characters, Entry }
 import ../notebook { Notebook }
 import ../places { Layout }
 import ../reader { add_entry, open_file, type_and_save }
+import ../samples { Recipe, set_from }
 import ../search { Pin }
-import ../set_file { read_set, write_set }
+import ../set_file { write_set }
 import ./install { Fonts }
 import ./strokes { Stroke }
 
@@ -113,25 +112,6 @@ fn starter_and_wording() -> Text {
 // Some are in the starter, one is only in a note, and the rest are hers.
 const few_glyphs: List<Char> = ['口', '門', '寺', '字', '肉', '母', '杏', '𠮟']
 
-data Recipe { glyph: u8, layout: Layout, parts: [u8; 3] }
-
-// Each entry is made of earlier ones, and those that would be refused are left out.
-fn set_from(recipes: [Recipe]) -> Characters {
-  var set = read_set("木")
-  for recipe in recipes {
-    known = set.atlas.shapes.keys()
-    parts = recipe.parts[..recipe.layout.slots.size].map(pick => known[Int(pick) % known.size])
-    entry = Entry {
-      glyph: few_glyphs[recipe.glyph % 8],
-      shape: Shape { layout: recipe.layout, parts },
-    }
-
-    set.save(entry, none) catch _ { continue }
-  }
-
-  set
-}
-
 test "whatever her set is, the starter looks the same, and no entry, pin or card is blank" (
   recipes: [Recipe; 8],
 ) {
@@ -148,7 +128,7 @@ test "whatever her set is, the starter looks the same, and no entry, pin or card
   notebook.restore_part('凹', :left)
   notebook.keep('鬱', [Pin { glyph: '缶' }])
   tab.store(:local, "notebook", json.encode(notebook))
-  set = set_from(recipes)
+  set = set_from(recipes, few_glyphs, Layout.all, start: "木")
   tab.store(:local, "characters", write_set(set))
 
   mark = looks_of("凸")[0]
