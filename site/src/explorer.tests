@@ -1,5 +1,5 @@
 import test_tabs { BrowserTab, css, open_tab, wait }
-import ./reader { FullFonts, add_entry, glyphs_in, pair_with, type_and_save }
+import ./reader { FullFonts, add_entry, glyphs_in, partners_shown }
 import ./spare_font/install { Fonts }
 import ./starter { starter_set }
 
@@ -79,11 +79,6 @@ test "an address with an unknown character says so, and a senseless one starts o
   expect tab.texts(css("h1")) == ["林"]
 }
 
-fn partners_shown(tab: BrowserTab, glyph: Char) -> Text {
-  tab.visit("/?at={glyph}")
-  glyphs_in(tab, ".partners")
-}
-
 test "an entry's page links to its own partners, with the caution" {
   tab = open_tab("/")
   expect not tab.is_visible("Easily mistaken for")
@@ -91,39 +86,6 @@ test "an entry's page links to its own partners, with the caution" {
   tab.click(css(".partners a[title*=sickbed]"))
   expect tab.texts(css("h1")) == ["疒"] and glyphs_in(tab, ".partners") == "广"
   expect tab.count(css(".partners .caution")) == 1 and tab.count(css(".variants")) == 0
-}
-
-test "a new pair shows on both pages and no other, until either form removes it" {
-  tab = open_tab("/?at=水")
-  tab.click("Edit this entry")
-  pair_with(tab, "冫")
-  tab.click("Save")
-  expect partners_shown(tab, '氵') == "冫" and partners_shown(tab, '冫') == "氵水"
-  tab.click("Edit this entry")
-  tab.click("Remove: 水")
-  tab.click("Save")
-  expect partners_shown(tab, '水') == ""
-}
-
-test "deleting a shape removes its pairs, and Undo restores them" {
-  (first, second) = (open_tab("/?at=末"), open_tab("/?at=未"))
-  first.click("Edit this entry")
-  first.click("Delete")
-  expect second.count(css(".partners")) == 0
-  first.click("Undo")
-  expect glyphs_in(second, ".partners") == "末"
-}
-
-test "a note that's saved from an old form keeps the pair that another tab has made" {
-  (first, second) = (open_tab("/?at=土"), open_tab("/?at=工"))
-  first.click("Edit this entry")
-  second.click("Edit this entry")
-  pair_with(second, "土")
-  second.click("Save")
-  type_and_save(first, "Note", "Look at the bars.")
-  first.click("Save")
-  expect first.texts(css(".note")) == ["Look at the bars."]
-  expect glyphs_in(first, ".partners") == "士工"
 }
 
 // Tiles have one width, so a diagram is as wide as its deepest level and that level's labels make

@@ -1,5 +1,7 @@
 // What the page tests have in common: the things that a reader does, and what she then sees.
 import test_tabs { BrowserTab, css, open_tab }
+import ./characters { Characters }
+import ./set_file { read_set }
 import ./spare_font/install { Fonts }
 import ./spare_font/strokes { Stroke }
 
@@ -84,9 +86,23 @@ pub fn pair_with(tab: BrowserTab, partner: Str) {
   tab.press("enter")
 }
 
-pub fn open_with(saved_set: Str) -> BrowserTab {
+pub fn open_with(set_text: Str) -> BrowserTab {
   tab = open_tab("/?screen=set")
-  tab.store(:local, "characters", saved_set)
+  tab.store(:local, "characters", set_text)
   tab.reload()
   tab
+}
+
+// The newest toast is the first, counting from 1.
+pub fn undo(tab: BrowserTab, toast: Int) {
+  tab.click(css("[data-kind]:nth-of-type({toast}) button", text: "Undo"))
+}
+
+pub fn saved_set(tab: BrowserTab) -> Characters {
+  read_set(tab.stored(:local, "characters") else "")
+}
+
+pub fn partners_shown(tab: BrowserTab, glyph: Char) -> Text {
+  tab.visit("/?at={glyph}")
+  glyphs_in(tab, ".partners")
 }

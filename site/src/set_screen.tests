@@ -1,5 +1,5 @@
 import test_tabs { BrowserTab, css, open_tab }
-import ./reader { FullFonts, glyphs_in, open_file, open_with, size_shown, type_and_save }
+import ./reader { FullFonts, glyphs_in, open_file, open_with, size_shown, type_and_save, undo }
 import ./set_file { write_set }
 import ./spare_font/install { Fonts }
 import ./starter { starter_set }
