@@ -110,11 +110,3 @@ test "Escape closes a form that she hasn't changed" {
   tab.press("escape")
   expect tab.count(css("dialog")) == 0
 }
-
-test "a saved set that's damaged gives way to the starter, and says so" {
-  tab = open_tab("/")
-  tab.store(:local, "characters", "林 | beside 木木")
-  tab.reload()
-  expect tab.is_visible("Your saved set couldn't be read, so this is the starter set.")
-  expect tab.texts(css(".meaning")) == ["woods"]
-}

@@ -9,6 +9,8 @@ import ./starter { starter_set }
 // The starter as it was first published, which some readers still have as their saved set.
 pub const first_starter_text: Str = embed "first_starter.txt"
 
+pub const small_set = "木 |  | tree\n*⺍ |  |  |  | 木\n林 | beside 木木 | woods | RIN\n"
+
 pub fn found_in_starter(wanted: [(Char, Place)]) -> List<Char> {
   pins = wanted.map(((glyph, place)) => Pin { glyph, place })
   search(starter_set().atlas, pins).map(it => it.glyph)

@@ -3,11 +3,124 @@ import ./reader {
   FullFonts, add_entry, fill_in, glyphs_in, open_file, open_form, open_with, pair_with, pin_all,
   size_shown, type_and_save,
 }
-import ./samples { first_starter_text }
+import ./samples { first_starter_text, small_set }
 import ./set_file { write_set }
 import ./spare_font/install { Fonts }
 
 with test_tabs, Fonts = FullFonts {}
+
+// Opening a file, and Download.
+
+test "a file replaces the set once that's confirmed, and downloads as it was" {
+  tab = open_tab("/?screen=set")
+  expect tab.is_disabled("Reset")
+  open_file(tab, small_set)
+  tab.click("Cancel")
+  expect size_shown(tab) == "520 characters and 66 other parts"
+  open_file(tab, small_set)
+  tab.click("Use the file")
+  expect size_shown(tab) == "2 characters and 1 other part" and glyphs_in(tab, "tbody") == "林⺍木"
+  expect tab.texts(css("tbody .shapes")) == ["木 木", "", "", "木", "", ""]
+  tab.click("Download")
+  expect tab.downloads()[0].body.ends_with(small_set)
+  tab.click("Edit 林")
+  expect tab.value("Readings") == "RIN"
+}
+
+test "a faulty file changes nothing, and the fault is named" {
+  tab = open_tab("/?screen=set")
+  open_file(tab, "木\n林 | beside 木")
+  expect tab.is_visible("Nothing was changed. Line 2 isn't like this one: 林 | beside 木木 | woods")
+  open_file(tab, "")
+  expect tab.is_visible("Nothing was changed. That isn't a UTF-8 text with entries in it.")
+  expect tab.stored(:local, "characters") is none
+}
+
+test "a file with a loop is refused as a loop, for a character that's in it" {
+  (build, in_the_loop) = each(("overlay 木一", "木"), ("stack 森口", "木林森"))
+  tab = open_tab("/?screen=set")
+  open_file(tab, write_set(starter_set()).replace("\n木 |  |", "\n木 | {build} |"))
+  expect in_the_loop.chars.any(glyph => {
+    tab.is_visible("Nothing was changed. {glyph} would be inside itself.")
+  })
+
+  expect tab.count(css("dialog")) == 0 and tab.stored(:local, "characters") is none
+}
+
+fn soil_and_warrior(rest_of_line: Str) -> Text {
+  "土 | | soil\n士 | | warrior{rest_of_line}\n口 | | mouth\n吉 | stack 士口 | luck"
+}
+
+fn suggestions_with(tab: BrowserTab, file: Str) -> List<Text> {
+  open_file(tab, file)
+  tab.click("Use the file")
+  tab.click("Explore")
+  suggestions = tab.texts(css(".suggestion > *, .near-misses .kanji"))
+  tab.click("Edit the set")
+  suggestions
+}
+
+test "a file's pairs give near misses and outlast a download, and one with a missing shape is refused" {
+  tab = open_tab("/?at=寺")
+  tab.click("Pin 土 at the top")
+  tab.click("Edit the set")
+  both: List<Text> = ["Try 士 for 土", "1 new", "吉", "Allow 土 anywhere", "1 new", "土"]
+  expect suggestions_with(tab, soil_and_warrior(" | | | | 土")) == both
+  tab.click("Download")
+  expect suggestions_with(tab, soil_and_warrior("")) == both[3..]
+  expect suggestions_with(tab, tab.downloads()[0].body.utf8_lossy()) == both
+  open_file(tab, soil_and_warrior(" | | | | 工"))
+  expect tab.is_visible(
+    "Nothing was changed. 士 is paired with 工, which isn't in the set. Add that first."
+  )
+}
+
+// Reset.
+
+test "a reset brings back the starter set, and leaves the study list" {
+  tab = open_tab("/")
+  tab.click("Keep for study")
+  tab.click("Edit the set")
+  open_file(tab, small_set)
+  tab.click("Use the file")
+  tab.click("Reset")
+  tab.click("Go back")
+  tab.reload()
+  expect size_shown(tab) == "520 characters and 66 other parts" and tab.is_disabled("Reset")
+  expect tab.count(css(".alert")) == 0 and tab.texts(css("nav .badge")) == ["1"]
+}
+
+test "a saved set that leaves 鬼 whole stays so, through an edit, until it's reset" {
+  tab = open_tab("/?at=鬼")
+  tab.store(:local, "characters", "田\n儿\n厶\n鬼 | | ogre")
+  tab.reload()
+  tab.click("Edit this entry")
+  type_and_save(tab, "Readings", "KI")
+  expect tab.texts(css(".readings")) == ["KI"] and glyphs_in(tab, ".branches") == ""
+  tab.click("Edit the set")
+  expect size_shown(tab) == "4 characters and 0 other parts"
+  tab.click("Reset")
+  tab.click("Go back")
+  tab.click("Explore")
+  expect glyphs_in(tab, ".branches") == "田儿厶"
+}
+
+test "a reset that's canceled or dismissed keeps the edits" {
+  tab = open_tab("/?screen=set")
+  open_file(tab, small_set)
+  tab.click("Use the file")
+  tab.click("Reset")
+  tab.click("Cancel")
+  tab.click("Reset")
+  expect tab.is_visible(
+    "Any edits that you haven't downloaded will be lost. Your study list stays."
+  )
+  tab.press("escape")
+  tab.reload()
+  expect size_shown(tab) == "2 characters and 1 other part"
+}
+
+// Update from the starter.
 
 const button = "Update from the starter"
 
