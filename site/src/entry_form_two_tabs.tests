@@ -163,3 +163,34 @@ test "a second refusal still shows a clash that stands, with what's saved now" {
   expect first.texts(css("form .alert li")) == ["Note: Seen in chapter 4."]
   expect saved_layout_and_note(first, '森').1 == "Seen in chapter 4."
 }
+
+test "a space at the end of a field is no change, and a tick follows the other tab's" {
+  only_a_part = "Only a part, so never a candidate"
+  (first, second) = open_two_forms('森')
+  first.type("Meaning", "forest ")
+  first.type("Note", "Mine.")
+  second.click(only_a_part)
+  type_and_save(second, "Meaning", "deep woods")
+  first.click("Save")
+  expect first.texts(css("form .alert")) == [out_of_date]
+  expect first.value("Meaning") == "deep woods" and first.is_checked(only_a_part)
+  first.click("Save")
+  saved = saved_set(first).entry('森') else panic("森 wasn't deleted")
+  expect saved.gloss.meaning == "deep woods" and saved.gloss.note == "Mine."
+  expect saved.shape.is_only_a_part
+}
+
+test "a clash over the layout and parts is shown until she has saved over it" {
+  (first, second) = open_two_forms('森')
+  first.type("Layout", "Side by side")
+  type_and_save(second, "The top part", "口")
+  first.click("Save")
+  expect first.texts(css("form .alert li")) == ["Layout and parts: One over another, 口 林"]
+  second.click("Edit this entry")
+  type_and_save(second, "Note", "Later.")
+  first.click("Save")
+  expect first.texts(css("form .alert li")) == ["Layout and parts: One over another, 口 林"]
+  expect saved_layout_and_note(first, '森') == ("stack 口林", "Later.")
+  first.click("Save")
+  expect saved_layout_and_note(first, '森') == ("beside 木林", "Later.")
+}

@@ -1,6 +1,8 @@
 // Deleting an entry, and undoing that.
 import test_tabs { BrowserTab, css, open_tab }
-import ./reader { FullFonts, add_entry, fill_in, glyphs_in, open_form, type_and_save, undo }
+import ./reader {
+  FullFonts, add_entry, fill_in, glyphs_in, open_form, pin_all, type_and_save, undo,
+}
 import ./spare_font/install { Fonts }
 
 with test_tabs, Fonts = FullFonts {}
@@ -16,6 +18,16 @@ test "a deleted character leaves its pin and its card harmless, and Undo brings 
   expect tab.is_visible("This is no longer in the set.")
   tab.click("Undo")
   expect tab.texts(css(".name")) == ["forest"]
+}
+
+test "the pin of a deleted character keeps its position, and gets its name back with Undo" {
+  tab = open_tab("/")
+  pin_all(tab, "森", places: ["Top"])
+  tab.click("Edit this entry")
+  tab.click("Delete")
+  expect tab.texts(css(".phrase")) == ["no longer in the set at the top"]
+  tab.click("Undo")
+  expect tab.texts(css(".phrase")) == ["forest at the top"]
 }
 
 test "a deletion keeps the edits that came before it" {

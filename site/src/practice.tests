@@ -22,6 +22,17 @@ test "a reader follows the hint, finds the character and goes on to the next wor
   expect tab.is_visible("Hint") and not tab.is_visible("You found it!")
 }
 
+test "the words go round in order, and a reload keeps her place" {
+  tab = open_tab("/")
+  for word in "魔法 漫画 黒猫 忍者 暗闇 秘密 記憶 温泉 京都 魔法".split(' ') {
+    expect tab.texts(css(".bubble span")).join("") == word
+    tab.click("Next word")
+  }
+
+  tab.reload()
+  expect tab.texts(css(".bubble span")).join("") == "漫画"
+}
+
 test "the panel stays hidden until it's asked for" {
   tab = open_tab("/")
   tab.click("Hide")

@@ -1,5 +1,5 @@
 import test_tabs { css, open_tab }
-import ./reader { FullFonts, glyphs_in, part_cards }
+import ./reader { FullFonts, glyphs_in, part_cards, pin_all }
 import ./spare_font/install { Fonts }
 
 with test_tabs, Fonts = FullFonts {}
@@ -50,6 +50,19 @@ test "a removal can be undone, and touches only its own card" {
   expect glyphs_in(tab, ".kept") == "林" and glyphs_in(tab, ".parts") == ""
   tab.click("Undo")
   expect glyphs_in(tab, ".parts") == "林"
+}
+
+test "a character that's dropped from its own page comes back with the pins that found it" {
+  tab = open_tab("/")
+  pin_all(tab, "木木")
+  tab.click(css(".candidates a[title=forest]"))
+  tab.click("Keep for study")
+  tab.click("Clear pins")
+  tab.click("Kept for study")
+  expect tab.is_visible("Keep for study") and tab.is_visible("森 is off your study list.")
+  tab.click("Undo")
+  tab.click("Study list")
+  expect tab.texts(css(".clues")) == ["Found from 木, 木"]
 }
 
 test "covered answers are shown one at a time, and can be covered again" {

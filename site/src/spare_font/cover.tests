@@ -92,6 +92,16 @@ test "what can't be drawn has a mark, and its page and card give its code" {
   expect tab.texts(css("h1, .no-font")) == ["𠮟 isn't in this set", no_font("U+20B9F")]
 }
 
+test "a wrapped character is drawn only if the starter uses its wrapper in that way" {
+  tab = open_tab("/")
+  add_entry(tab, '閑', "Under an arch", [("outside", "門"), ("inside", "木")])
+  expect tab.texts(css("h1, .no-font")) == ["閑"]
+  add_entry(tab, '冋', "Under an arch", [("outside", "冂"), ("inside", "口")])
+  expect tab.texts(css("h1, .no-font")) == ["冋", no_font("U+518B")]
+  expect looks_of("冋") == [compose.mark()]
+  expect looks_of("閑")[0].size == looks_of("門")[0].size + looks_of("木")[0].size
+}
+
 const sources = embed "../"
 
 // The Japanese characters in the starter, in its notes, and in the code's own strings.
