@@ -1,9 +1,10 @@
-// An entry as it's being typed, and what to tell the reader when a change to the set is refused.
+// An entry as it's being typed.
 import unicode
-import ./atlas { Flaw, Shape, max_pieces }
-import ./characters { Characters, Entry, Gloss, Refusal, Words }
+import ./atlas { Shape }
+import ./characters { Entry, Gloss, Words }
 import ./places { Layout }
-import ./set_file { BadLine, read_glyph, read_set }
+import ./problems { Problem }
+import ./set_file { read_glyph }
 
 // `parts` has room for the layout with the most slots, and those that it doesn't use are ignored.
 pub data EntryDraft {
@@ -19,9 +20,6 @@ pub data EntryDraft {
 }
 
 claim every layout: Layout { layout.slots.size <= 3 }
-
-// A sentence for the reader.
-pub data Problem { message: Text, is_out_of_date: Bool = false }
 
 pub fn EntryDraft.of(entry: Entry) -> EntryDraft {
   EntryDraft {
@@ -248,50 +246,4 @@ pub fn EntryDraft.entry(self) -> Entry fails Problem {
 
 fn words(typed: Str) -> Words {
   Words.of(unicode.trim(typed)) else fail Problem { message: "The words can't have a | in them." }
-}
-
-pub fn read_set_or_explain(text: Str) -> Characters fails Problem {
-  set = read_set(text) catch e {
-    match e {
-      BadLine(line) => fail Problem {
-        message: "Line {line.number} isn't like this one: 林 | beside 木木 | woods",
-      }
-      Flaw(flaw) => fail explain_flaw(flaw)
-      Refusal(refusal) => fail explain_refusal(refusal)
-    }
-  }
-
-  if set.atlas.shapes.is_empty() {
-    fail Problem { message: "That isn't a UTF-8 text with entries in it." }
-  }
-
-  set
-}
-
-pub fn explain_flaw(flaw: Flaw) -> Problem {
-  message: Text = match flaw {
-    :unknown_part(glyph, part) => "{glyph} needs {part}, which isn't in the set. Add that first."
-    :unknown_variant(glyph, other) =>
-      "{glyph} is linked to {other}, which isn't in the set. Add that first."
-    :variant_of_itself(glyph) => "{glyph} can't be a variant of itself."
-    :inside_itself(glyph) => "{glyph} would be inside itself."
-    :too_many_pieces(glyph) => "{glyph} would have more than {max_pieces} pieces."
-  }
-
-  Problem { message }
-}
-
-pub fn explain_refusal(refusal: Refusal) -> Problem {
-  message: Text = match refusal {
-    :listed_twice(glyph) => "{glyph} is in the set already."
-    :still_used(glyph, by) => "{glyph} can't be deleted while {by} uses it."
-    :out_of_date(glyph) =>
-      "{glyph} was changed or deleted since you opened it. Look it over, and try again."
-    :paired_with_itself(glyph) => "{glyph} can't be paired with itself."
-    :unknown_partner(glyph, other) =>
-      "{glyph} is paired with {other}, which isn't in the set. Add that first."
-    :update_out_of_date => "Another tab has changed what there is to update."
-  }
-
-  Problem { message, is_out_of_date: refusal is :out_of_date(_) }
 }

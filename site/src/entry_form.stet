@@ -3,11 +3,12 @@ import widgets/combobox
 import widgets/dialog
 import widgets/toasts
 import ./characters { Entry }
-import ./draft { EntryDraft, Field, Problem }
+import ./draft { EntryDraft, Field }
 import ./library
 import ./lookup { look_up }
 import ./lookup_field { EntryOption }
 import ./places { Layout }
+import ./problems { Problem }
 import ./set_file { read_glyph }
 
 data Editing { start: EntryDraft, original: Entry? }

@@ -2,7 +2,7 @@
 import storage
 import ./atlas { Flaw }
 import ./characters { Characters, Entry, Refusal, Update }
-import ./draft { Problem, explain_flaw, explain_refusal }
+import ./problems { Problem, explain_flaw, explain_refusal }
 import ./set_file { read_set, write_set }
 import ./starter { starter_set }
 

@@ -5,8 +5,8 @@ import icons { Icon }
 import widgets/dialog
 import widgets/toasts
 import ./characters { Update }
-import ./draft { read_set_or_explain }
 import ./library
+import ./problems { read_set_or_explain }
 import ./starter { starter_set }
 
 var files_opened = 0
