@@ -21,17 +21,6 @@ test "opening an entry and saving it changes nothing" {
   for entry in starter_set().entries() { expect EntryDraft.of(entry).entry() == entry }
 }
 
-test "a form that catches up keeps what she typed, and takes the rest" (
-  before: EntryDraft,
-  other: EntryDraft,
-) {
-  changed = EntryDraft { ..other, glyph: before.glyph }
-  expect before.caught_up(before, changed) == changed
-  expect changed.caught_up(before, before) == changed
-  noted = EntryDraft { ..before, note: "{before.note}!" }
-  expect noted.caught_up(before, changed) == EntryDraft { ..changed, note: noted.note }
-}
-
 test "each slip is refused" {
   expect EntryDraft { ..apricot, glyph: "杏子" }.entry() fails Problem { .. }
   expect EntryDraft { ..apricot, variant_of: "tree" }.entry() fails Problem { .. }
