@@ -26,20 +26,20 @@ pub fn EntryDraft.caught_up(self, before: EntryDraft, now: EntryDraft) -> EntryD
       and (every at in 0..@layout.slots.size {
         is_merged(result.parts[at], @parts[at], before.parts[at], now.parts[at])
       })
-  } else if is_built_alike(self, before) {
-    is_built_alike(result, now)
+  } else if same_layout_and_parts(self, before) {
+    same_layout_and_parts(result, now)
   } else {
-    is_built_alike(result, self)
+    same_layout_and_parts(result, self)
   }
 
-  build = newer_build(self, before, now)
+  (layout, parts) = newer_layout_and_parts(self, before, now)
   EntryDraft {
     glyph: @glyph,
     meaning: newer(@meaning, before.meaning, now.meaning),
     readings: newer(@readings, before.readings, now.readings),
     note: newer(@note, before.note, now.note),
-    layout: build.layout,
-    parts: build.parts,
+    layout,
+    parts,
     variant_of: newer(@variant_of, before.variant_of, now.variant_of),
     is_only_a_part: if @is_only_a_part == before.is_only_a_part {
       now.is_only_a_part
@@ -84,8 +84,8 @@ pub fn EntryDraft.clashes(
   } else {
     not result.any(field => field is :part(_))
       and result.has(:layout_and_parts)
-        == (not is_built_alike(self, now)
-          and (not is_built_alike(now, before) or earlier.has(:layout_and_parts)))
+        == (not same_layout_and_parts(self, now)
+          and (not same_layout_and_parts(now, before) or earlier.has(:layout_and_parts)))
   }
 
   // So each has something to show.
@@ -93,15 +93,15 @@ pub fn EntryDraft.clashes(
     if field is :part(at) { 0 <= at < now.layout.slots.size }
   }
 
-  build: List<Field> = if @layout != before.layout
-      or now.layout != before.layout
-      or earlier.has(:layout_and_parts) {
+  // Once they've clashed as one field, they're shown as one for as long as that stands.
+  is_one_field = are_layout_and_parts_one_field(self, before, now) or earlier.has(:layout_and_parts)
+  layout_and_parts: List<Field> = if is_one_field {
     [:layout_and_parts]
   } else {
     List.filled_by(@layout.slots.size, at => Field.part(at))
   }
 
-  fields = [Field.meaning, :readings] + build + [Field.variant_of, :note]
+  fields = [Field.meaning, :readings] + layout_and_parts + [Field.variant_of, :note]
   fields.filter(field => {
     @differs_from(now, field) and (now.differs_from(before, field) or earlier.has(field))
   })
@@ -123,19 +123,28 @@ pub fn EntryDraft.describe(self, field: Field) -> Text {
   "{label}: {if contents.is_empty() { "(empty)" } else { contents }}"
 }
 
-// A draft with the layout and the parts that the form should have.
-fn newer_build(typed: EntryDraft, before: EntryDraft, now: EntryDraft) -> EntryDraft {
-  if typed.layout != before.layout { return typed }
-  if now.layout != before.layout {
-    return if typed.differs_from(before, :layout_and_parts) { typed } else { now }
+// A part means something only in its layout, so a change of layout in either tab ties them
+// together.
+fn are_layout_and_parts_one_field(typed: EntryDraft, before: EntryDraft, now: EntryDraft) -> Bool {
+  typed.layout != before.layout or now.layout != before.layout
+}
+
+fn newer_layout_and_parts(
+  typed: EntryDraft,
+  before: EntryDraft,
+  now: EntryDraft,
+) -> (Layout, Parts) {
+  if are_layout_and_parts_one_field(typed, before, now) {
+    is_hers = typed.differs_from(before, :layout_and_parts)
+    return if is_hers { (typed.layout, typed.parts) } else { (now.layout, now.parts) }
   }
 
-  var merged = copy typed
+  var parts = copy typed.parts
   for at in 0..3 {
-    merged.parts[at] = newer(typed.parts[at], before.parts[at], now.parts[at])
+    parts[at] = newer(typed.parts[at], before.parts[at], now.parts[at])
   }
 
-  merged
+  (typed.layout, parts)
 }
 
 // Each pair is a choice of its own, so one that she changed doesn't undo another tab's.
@@ -169,7 +178,7 @@ spec fn is_merged(merged: Str, typed: Str, before: Str, now: Str) -> Bool {
 }
 
 // A part that the layout doesn't use counts for nothing.
-spec fn is_built_alike(a: EntryDraft, b: EntryDraft) -> Bool {
+spec fn same_layout_and_parts(a: EntryDraft, b: EntryDraft) -> Bool {
   a.layout == b.layout
     and (every at in 0..a.layout.slots.size {
       unicode.trim(a.parts[at]) == unicode.trim(b.parts[at])

@@ -8,20 +8,22 @@ import ./set_file { read_glyph }
 
 part catch_up
 
-// `parts` has room for the layout with the most slots, and those that it doesn't use are ignored.
+// There's room for the layout with the most slots, and a part that a layout doesn't use is ignored.
+pub type Parts = [Text; 3]
+
+claim every layout: Layout { layout.slots.size <= 3 }
+
 pub data EntryDraft {
   glyph: Text = "",
   meaning: Text = "",
   readings: Text = "",
   note: Text = "",
   layout: Layout = :beside,
-  parts: [Text; 3] = ["", "", ""],
+  parts: Parts = ["", "", ""],
   variant_of: Text = "",
   is_only_a_part: Bool = false,
   partners: Set<Text> = Set(),
 }
-
-claim every layout: Layout { layout.slots.size <= 3 }
 
 pub fn EntryDraft.of(entry: Entry) -> EntryDraft {
   EntryDraft {

@@ -34,9 +34,9 @@ test "a faulty file changes nothing, and the fault is named" {
 }
 
 test "a file with a loop is refused as a loop, for a character that's in it" {
-  (build, in_the_loop) = each(("overlay 木一", "木"), ("stack 森口", "木林森"))
+  (layout_and_parts, in_the_loop) = each(("overlay 木一", "木"), ("stack 森口", "木林森"))
   tab = open_tab("/?screen=set")
-  open_file(tab, write_set(starter_set()).replace("\n木 |  |", "\n木 | {build} |"))
+  open_file(tab, write_set(starter_set()).replace("\n木 |  |", "\n木 | {layout_and_parts} |"))
   expect in_the_loop.chars.any(glyph => {
     tab.is_visible("Nothing was changed. {glyph} would be inside itself.")
   })

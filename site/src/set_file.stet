@@ -35,9 +35,9 @@ pub fn read_glyph(text: Str) -> Char? {
 fn read_entry(line: Str) -> Entry? {
   var fields = line.split('|').list().map(field => Text(unicode.trim(field)))
   while fields.size < field_count { fields.push("") }
-  [head, build, meaning, readings, variant, note, partners] = fields else return none
+  [head, layout_and_parts, meaning, readings, variant, note, partners] = fields else return none
 
-  (layout, parts) = try read_build(build)
+  (layout, parts) = try read_layout_and_parts(layout_and_parts)
   if parts.size != layout.slots.size { return none }
   variant_of = if variant.is_empty() { none } else { some(try read_glyph(variant)) }
   Entry {
@@ -63,7 +63,7 @@ fn read_partners(field: Str) -> Set<Char>? {
 }
 
 // Reads a field such as "beside 木木".
-fn read_build(field: Str) -> (Layout, List<Char>)? {
+fn read_layout_and_parts(field: Str) -> (Layout, List<Char>)? {
   if field.is_empty() { return (Layout.whole, []) }
   (name, rest) = field.cut(' ')
   parts = (rest else "").chars.list().filter(part => not part.is_space())
