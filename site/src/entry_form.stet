@@ -4,6 +4,7 @@ import widgets/dialog
 import widgets/toasts
 import ./characters { Entry }
 import ./draft { EntryDraft, Field }
+import ./form_state { FormState }
 import ./library
 import ./lookup { look_up }
 import ./lookup_field { EntryOption }
@@ -11,132 +12,112 @@ import ./places { Layout }
 import ./problems { Problem }
 import ./set_file { read_glyph }
 
-data Editing { start: EntryDraft, original: Entry? }
+// The form that's open, as it was before she typed anything.
+var opened: FormState? = none
 
-var editing: Editing? = none
-
-pub fn begin_adding(glyph: Str) {
-  @editing = Editing { start: EntryDraft { glyph }, original: none }
-}
+pub fn begin_adding(glyph: Str) { @opened = FormState.adding(glyph) }
 
 pub fn begin_changing(glyph: Char) {
   entry = library.set.entry(glyph) else return
-  @editing = Editing { start: EntryDraft.of(entry), original: entry }
+  @opened = FormState.changing(entry)
 }
 
 pub view EntryDialog() {
-  if @editing is some(open) {
-    <EntryForm key={open.start.glyph} start={open.start} original={open.original}/>
-  }
+  if @opened is some(start) { <EntryForm key={start.typed.glyph} start={start}/> }
 }
 
-view EntryForm(start: EntryDraft, original: Entry?) {
-  var typed = copy start
+view EntryForm(start: FormState) {
+  var form = copy start
   var partner_lookup = ""
-  var seen = copy original
-  var parts_of_saved_layout = copy start.parts
   var problem: Problem? = none
-  var clashes = List<Field>()
-  live has_clash = not @clashes.is_empty()
-  live title: Text = if @seen is none { "Add a character" } else { "Edit {@typed.glyph}" }
-
-  // Layouts share the fields for parts, so what she types for one mustn't stay in the saved one.
-  fn choose_layout(layout: Layout) {
-    saved_layout = @seen?.shape.layout
-    if saved_layout == @typed.layout { @parts_of_saved_layout = @typed.parts }
-    if saved_layout == layout {
-      for at in 0..layout.slots.size { @typed.parts[at] = @parts_of_saved_layout[at] }
-    }
-
-    @typed.layout = layout
-  }
-
-  // If another tab has got there first, the form takes in its change, so that she can try again.
-  fn explain(refused: Problem) {
-    @problem = refused
-
-    // If it were only just in view, at the bottom of the window, a toast could cover it.
-    Window.scroll_to("refusal")
-    if not refused.is_out_of_date { return }
-    before = copy (@seen else return)
-    @seen = library.set.entry(before.glyph)
-    if @seen is some(now) {
-      (was, saved) = (EntryDraft.of(before), EntryDraft.of(now))
-      @typed = @typed.caught_up(was, saved)
-      @clashes = @typed.clashes(was, saved, @clashes)
-      @parts_of_saved_layout = saved.parts
-    } else {
-      @typed = @typed.after_deletion(EntryDraft.of(before))
-    }
-  }
+  live seen = @form.seen_entry()
+  live title: Text = if @seen is none { "Add a character" } else { "Edit {@form.typed.glyph}" }
 
   fn save() {
-    library.save(@typed.entry(), @seen) catch e {
-      explain(e)
+    library.save(@form.typed.entry(), @seen) catch refused {
+      handle_refusal(refused)
       return
     }
 
     if not library.is_unsaved {
-      toasts.show("{@typed.glyph.trim()} is saved.", kind: :success)
+      toasts.show("{@form.typed.glyph.trim()} is saved.", kind: :success)
     }
 
-    @editing = none
+    @opened = none
   }
 
   fn delete(entry: Entry) {
-    library.remove(entry) catch e {
-      explain(e)
+    library.remove(entry) catch refused {
+      handle_refusal(refused)
       return
     }
 
     offer_undo(entry)
-    @editing = none
+    @opened = none
+  }
+
+  fn handle_refusal(refused: Problem) {
+    if refused.is_out_of_date { @form.catch_up(library.set) }
+    @problem = refused
+
+    // If it were only just in view, at the bottom of the window, a toast could cover it.
+    Window.scroll_to("refusal")
   }
 
   action close_unless_typed_in() {
     skip if running
 
-    if (@typed == start and @partner_lookup.is_empty()) or await confirm_discard() {
-      @editing = none
+    if (@form.typed == start.typed and @partner_lookup.is_empty()) or await confirm_discard() {
+      @opened = none
     }
   }
 
   // A stray click or Escape mustn't throw away what's been typed. An AlertDialog ignores the click.
   <dialog.AlertDialog aria-label={@title} on.close={close_unless_typed_in()}>
-    // A held Enter or a double click would save again before she could read what that replaces.
-    <form
-      on.submit={save()}
-      on.keydown.enter={if event.repeat and @has_clash { event.prevent_default() }}
-    >
+    <FormWithSave has_clash={not @form.clashes.is_empty()} on.save={save()}>
       <h2>{@title}</h2>
       <Fields
-        typed={edit @typed}
+        typed={edit @form.typed}
         partner_lookup={edit @partner_lookup}
         is_new={@seen is none}
-        on.layout={choose_layout(value)}
+        on.layout={@form.choose_layout(value)}
       />
       if @problem is some(refused) {
         <div class="alert danger" role="alert" id="refusal">
           <p>{refused.message}</p>
           if refused.is_out_of_date and @seen is some(entry) {
-            <Clashes saved={EntryDraft.of(entry)} fields={@clashes}/>
+            <Clashes saved={EntryDraft.of(entry)} fields={@form.clashes}/>
           }
         </div>
       }
-      <footer>
+      view other_buttons() {
         if @seen is some(entry) {
           <button type="button" class="ghost delete" on.click={delete(entry)}>"Delete"</button>
         }
-        <button type="button" on.click={@editing = none}>"Cancel"</button>
-        <button
-          class="primary"
-          on.click={if event.click_count > 1 and @has_clash { event.prevent_default() }}
-        >
-          "Save"
-        </button>
-      </footer>
-    </form>
+        <button type="button" on.click={@opened = none}>"Cancel"</button>
+      }
+    </FormWithSave>
   </dialog.AlertDialog>
+}
+
+// While there's a clash, a held Enter or a double click counts as one Save. Otherwise it would save
+// again before she could read what that replaces.
+view FormWithSave(has_clash: Bool, on.save, children: view(), other_buttons: view()) {
+  <form
+    on.submit={on.save()}
+    on.keydown.enter={if has_clash and event.repeat { event.prevent_default() }}
+  >
+    children()
+    <footer>
+      other_buttons()
+      <button
+        class="primary"
+        on.click={if has_clash and event.click_count > 1 { event.prevent_default() }}
+      >
+        "Save"
+      </button>
+    </footer>
+  </form>
 }
 
 view Clashes(saved: EntryDraft, fields: [Field]) {
