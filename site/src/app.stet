@@ -12,6 +12,7 @@ import ./pinboard { PinSummary, Pinboard }
 import ./practice { Practice }
 import ./set_screen { SetScreen }
 import ./spare_font/install { BrowserFonts, Fonts }
+import ./spare_font/supply { SpareFont }
 import ./study { StudyList }
 import ./tiles { Glyph }
 
@@ -39,6 +40,7 @@ claim never uses Storage.set except [
 ]
 
 view Page() {
+  <SpareFont/>
   <title>"{address.focus} · Characters Inside Characters"</title>
   <header class="masthead">
     <a class="title" href="?">

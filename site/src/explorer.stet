@@ -7,7 +7,7 @@ import ./desk
 import ./entry_form { begin_adding, begin_changing }
 import ./library
 import ./places { Slot, place_of }
-import ./spare_font/cover { NoFontNote }
+import ./spare_font/supply { NoFontNote }
 import ./steps { Depth, Holder, Neighbors }
 import ./tiles { Cautioned, Glyph, LookalikeTile, Lookalikes, Mark, PieceTile, PlaceIcon }
 

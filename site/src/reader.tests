@@ -3,14 +3,14 @@ import test_tabs { BrowserTab, css, open_tab }
 import ./characters { Characters }
 import ./set_file { read_set }
 import ./spare_font/install { Fonts }
-import ./spare_font/strokes { Stroke }
+import ./spare_font/strokes { Drawing }
 
 // A device that has every character, so that no real browser is needed to measure them.
 pub data FullFonts {}
 
 pub FullFonts is Fonts {
   fn missing(self, glyphs: List<Char>) -> List<Char> { [] }
-  fn add(self, drawn: Map<Char, List<Stroke>>) {}
+  fn add(self, drawn: Map<Char, Drawing>) {}
   fn clear(self) {}
 }
 

@@ -1,5 +1,8 @@
 import test_tabs { BrowserTab, css, open_tab }
-import ./reader { FullFonts, add_entry, fill_in, glyphs_in, open_file, open_form, open_with, pair_with, pin_all, size_shown, type_and_save }
+import ./reader {
+  FullFonts, add_entry, fill_in, glyphs_in, open_file, open_form, open_with, pair_with, pin_all,
+  size_shown, type_and_save,
+}
 import ./samples { first_starter_text, small_set }
 import ./set_file { write_set }
 import ./spare_font/install { Fonts }

@@ -5,7 +5,7 @@ import ./desk
 import ./library
 import ./places { Place }
 import ./search { Pin }
-import ./spare_font/cover { NoFontNote }
+import ./spare_font/supply { NoFontNote }
 import ./tiles { Glyph, PlaceIcon }
 
 pub view StudyList() {

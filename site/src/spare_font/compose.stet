@@ -2,13 +2,11 @@
 import math
 import ../atlas { Atlas }
 import ../starter { starter_set }
-import ./strokes { Area, Drawings, Point, Stroke, read_drawings }
-
-type Drawing = List<Stroke>
+import ./strokes { Area, Drawing, Drawings, Point, read_drawings }
 
 const margin = 6.0
 const gap = 7.5
-const dashes_in_the_mark = 8
+const dashes_in_the_ring = 8
 
 // Those of strokes.txt, and one for every other shape in the starter. `draw` looks here before it
 // looks at the reader's set, so nothing that she does to that can change them.
@@ -46,12 +44,11 @@ pub fn draw(atlas: Atlas, drawings: Drawings, glyph: Char) -> Drawing? {
   }
 }
 
-// This stands in for a character that can't be drawn. It's a ring of dashes, since a box or a cross
-// would pass for 口 or メ.
-pub fn mark() -> Drawing {
-  List.filled_by(dashes_in_the_mark, dash => {
+// This stands in for a character that can't be drawn. A box or a cross would pass for 口 or メ.
+pub fn ring_of_dashes() -> Drawing {
+  List.filled_by(dashes_in_the_ring, dash => {
     [-0.15, 0.15].map(offset => {
-      angle = (F64(dash) + offset) / F64(dashes_in_the_mark) * math.tau
+      angle = (F64(dash) + offset) / F64(dashes_in_the_ring) * math.tau
       Point { x: 50.0 + 34.0 * angle.cos(), y: 50.0 + 34.0 * angle.sin(), weight: 1.6 }
     })
   })

@@ -1,7 +1,7 @@
 // Finds the characters that the device's fonts lack, and gives the browser drawings of them as a
 // font. So they stay ordinary text, which can be selected and copied.
 import browser
-import ./strokes { Stroke }
+import ./strokes { Drawing }
 import ./truetype { write_font }
 
 // style.css names this family too.
@@ -13,7 +13,7 @@ const glyphs_in_a_font = 2000
 // It's a port so that page tests can see what's drawn, and can do without a real browser.
 pub port Fonts {
   missing(glyphs: List<Char>) -> List<Char>
-  add(drawn: Map<Char, List<Stroke>>)
+  add(drawn: Map<Char, Drawing>)
   clear()
 }
 
@@ -22,7 +22,7 @@ pub data BrowserFonts {}
 pub BrowserFonts is Fonts {
   fn missing(self, glyphs: List<Char>) -> List<Char> { missing_glyphs(glyphs) }
 
-  fn add(self, drawn: Map<Char, List<Stroke>>) {
+  fn add(self, drawn: Map<Char, Drawing>) {
     for glyphs in drawn.keys().chunks(glyphs_in_a_font) {
       font = write_font(Map.of(glyphs, glyph => (glyph, drawn[glyph])))
       document.fonts.add(FontFace(family, Uint8Array(font)))

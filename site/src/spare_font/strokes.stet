@@ -6,9 +6,10 @@ const steps_in_a_curve = 6
 // `weight` is the width of the brush there, as a share of the usual one.
 pub data Point { x: F64, y: F64, weight: F64 = 1.0 }
 pub type Stroke = List<Point>
+pub type Drawing = List<Stroke>
 pub data Area { left: F64, top: F64, right: F64, bottom: F64 }
-pub data Frame { strokes: List<Stroke>, opening: Area }
-pub data Drawings { plain: Map<Char, List<Stroke>> = Map(), frames: Map<Char, Frame> = Map() }
+pub data Frame { strokes: Drawing, opening: Area }
+pub data Drawings { plain: Map<Char, Drawing> = Map(), frames: Map<Char, Frame> = Map() }
 
 pub fn read_drawings() -> Drawings {
   var drawings = Drawings {}
@@ -28,7 +29,7 @@ pub fn read_drawings() -> Drawings {
   drawings
 }
 
-fn strokes_in(earlier: Drawings, text: Str) -> List<Stroke> {
+fn strokes_in(earlier: Drawings, text: Str) -> Drawing {
   if text.chars.list() is [glyph] { earlier.plain[glyph] } else { [read_stroke(text)] }
 }
 

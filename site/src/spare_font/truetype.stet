@@ -1,5 +1,5 @@
 // Writes the smallest TrueType font that browsers accept. Every glyph is one em wide.
-import ./strokes { Point, Stroke }
+import ./strokes { Drawing, Point, Stroke }
 
 const em = 1000
 const ascent = 880
@@ -12,7 +12,7 @@ const points_in_a_dab = 8
 
 data Corner { x: Int, y: Int, is_on_curve: Bool }
 
-pub fn write_font(drawings: Map<Char, List<Stroke>>) -> List<u8> {
+pub fn write_font(drawings: Map<Char, Drawing>) -> List<u8> {
   glyphs = drawings.keys().sorted()
   count = glyphs.size + 1  // Glyph 0 is the blank that stands for any other character.
   var outlines = List<u8>(), offsets: List<Int> = [0, 0], most_dabs = 0

@@ -7,19 +7,18 @@ import ../samples { Recipe, set_from }
 import ../search { Pin }
 import ../set_file { write_set }
 import ./install { Fonts }
-import ./strokes { Stroke }
 
 with test_tabs, Fonts = FewFonts {}
 
 // A device with no Japanese font but for the characters in `has`. `drawn` is the spare font.
-shared type FewFonts { has: Text = "", drawn: Map<Char, List<Stroke>> = Map() }
+shared type FewFonts { has: Text = "", drawn: Map<Char, Drawing> = Map() }
 
 FewFonts is Fonts {
   fn missing(self, glyphs: List<Char>) -> List<Char> {
     glyphs.filter(glyph => is_japanese(glyph) and not @has.contains("{glyph}"))
   }
 
-  fn add(edit self, drawn: Map<Char, List<Stroke>>) {
+  fn add(edit self, drawn: Map<Char, Drawing>) {
     for glyph, strokes in drawn { @drawn[glyph] = strokes }
   }
 
@@ -34,7 +33,7 @@ test "a character that the device has is left to the device" with Fonts = FewFon
   expect Fonts.drawn.has('林') and not Fonts.drawn.has('木')
 }
 
-fn looks_of(glyphs: Str) -> List<List<Stroke>> {
+fn looks_of(glyphs: Str) -> List<Drawing> {
   glyphs.chars.list().map(glyph => Fonts.drawn.get(glyph) else panic("{glyph} is blank"))
 }
 
@@ -65,7 +64,7 @@ test "an edit or a small set doesn't change a starter character" {
 
 fn no_font(code: Str) -> Text { "This device has no font for it. Its code is {code}." }
 
-test "what can't be drawn has a mark, and its page and card give its code" {
+test "what can't be drawn has a ring of dashes, and its page and card give its code" {
   set_time_limit(2m)
   tab = open_tab("/")
   starter_looks = looks_of("申由")
@@ -76,8 +75,8 @@ test "what can't be drawn has a mark, and its page and card give its code" {
   add_entry(tab, '𠮟', "Side by side", [("left", "口"), ("right", "七")])
   expect tab.count(css(".no-font")) == 0
 
-  mark = looks_of("母")[0]
-  expect looks_of("甲") == [mark] and looks_of("𠮟") != [mark] and looks_of("申由") == starter_looks
+  ring = looks_of("母")[0]
+  expect looks_of("甲") == [ring] and looks_of("𠮟") != [ring] and looks_of("申由") == starter_looks
 
   tab.click("Keep for study")
   tab.visit("/?screen=set")
@@ -85,7 +84,7 @@ test "what can't be drawn has a mark, and its page and card give its code" {
   tab.click("Go back")
   tab.reload()
   tab.click("Study list")
-  expect looks_of("𠮟") == [mark] and tab.texts(css(".kept .no-font")) == [no_font("U+20B9F")]
+  expect looks_of("𠮟") == [ring] and tab.texts(css(".kept .no-font")) == [no_font("U+20B9F")]
   tab.click("Cover the answers")
   expect tab.texts(css(".kept .no-font")) == [no_font("U+20B9F")]
   tab.click("Explore 𠮟")
@@ -98,7 +97,7 @@ test "a wrapped character is drawn only if the starter uses its wrapper in that 
   expect tab.texts(css("h1, .no-font")) == ["閑"]
   add_entry(tab, '冋', "Under an arch", [("outside", "冂"), ("inside", "口")])
   expect tab.texts(css("h1, .no-font")) == ["冋", no_font("U+518B")]
-  expect looks_of("冋") == [compose.mark()]
+  expect looks_of("冋") == [ring_of_dashes()]
   expect looks_of("閑")[0].size == looks_of("門")[0].size + looks_of("木")[0].size
 }
 
@@ -141,8 +140,8 @@ test "whatever her set is, the starter looks the same, and no entry, pin or card
   set = set_from(recipes, few_glyphs, Layout.all, start: "木")
   tab.store(:local, "characters", write_set(set))
 
-  mark = looks_of("凸")[0]
-  expect not mark.is_empty() and not starter_looks.has(mark) and looks_of("凹鬱缶") == [mark; 3]
+  ring = looks_of("凸")[0]
+  expect not ring.is_empty() and not starter_looks.has(ring) and looks_of("凹鬱缶") == [ring; 3]
   expect tab.texts(css(".no-font")) == [no_font("U+9B31"), no_font("U+51F9")]
   expect looks_of(fixed) == starter_looks
 
@@ -155,8 +154,8 @@ test "whatever her set is, the starter looks the same, and no entry, pin or card
     if fixed.contains("{glyph}") { continue }
 
     // A drawing would be a guess if it, or any part of it, weren't made of known strokes.
-    if shape.layout is :whole | :overlay or shape.parts.any(part => looks_of("{part}") == [mark]) {
-      expect look == mark
+    if shape.layout is :whole | :overlay or shape.parts.any(part => looks_of("{part}") == [ring]) {
+      expect look == ring
     } else if shape.layout is not (:box | :arch | :roof | :hook | :sled) {
       expect look.size == shape.parts.sum(part => looks_of("{part}")[0].size)
     }
