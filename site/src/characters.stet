@@ -141,6 +141,11 @@ pub fn Characters.entries(self) -> List<Entry> {
 // she's adding it. If it's refused, nothing changes.
 pub fn Characters.save(edit self, entry: Entry, seen: Entry?) fails Flaw | Refusal {
   spec is_as_seen = old @entry(entry.glyph) == seen
+
+  // What success and failure do.
+  claim if fails { identical(self, old self) } else { @entry(entry.glyph) == entry }
+
+  // When it succeeds, and what it blames if it doesn't.
   claim succeeds
     == (is_as_seen
       and is_sound(with_shape(old @atlas.shapes, entry))
@@ -148,9 +153,22 @@ pub fn Characters.save(edit self, entry: Entry, seen: Entry?) fails Flaw | Refus
 
   claim if fails Flaw(flaw) { is_fair_reason(with_shape(old @atlas.shapes, entry), flaw) }
 
-  // Nothing that she hasn't seen is lost, though another tab may have saved since.
-  claim every glyph: Char {
-    are_same_but_for_pairs(@entry(glyph), old @entry(glyph)) or old @entry(glyph) == seen
+  // Rewording an entry is never refused, and nor is a plain shape, with no parts, link or pair.
+  claim if is_as_seen and seen?.shape == entry.shape and seen?.partners == entry.partners {
+    succeeds
+  }
+
+  claim if is_as_seen
+      and entry.shape.parts.is_empty()
+      and entry.shape.variant_of is none
+      and entry.partners.is_empty() {
+    succeeds
+  }
+
+  // The other entries are left alone. So nothing that she hasn't seen is lost, though another tab
+  // may have saved since.
+  claim every other: Char {
+    other == entry.glyph or are_same_but_for_pairs(@entry(other), old @entry(other))
   }
 
   // A pair comes or goes only if it's this entry's, and she herself added or removed it.
@@ -168,23 +186,6 @@ pub fn Characters.save(edit self, entry: Entry, seen: Entry?) fails Flaw | Refus
   // Changing only pairs or words leaves all that a search or a step goes by.
   claim if seen?.shape == entry.shape {
     @atlas.shapes.entry_list() == (old @atlas.shapes).entry_list()
-  }
-
-  // Rewording an entry is never refused, and nor is a plain shape, with no parts, link or pair.
-  claim if is_as_seen and seen?.shape == entry.shape and seen?.partners == entry.partners {
-    succeeds
-  }
-
-  claim if is_as_seen
-      and entry.shape.parts.is_empty()
-      and entry.shape.variant_of is none
-      and entry.partners.is_empty() {
-    succeeds
-  }
-
-  claim if fails { identical(self, old self) } else { @entry(entry.glyph) == entry }
-  claim every other: Char {
-    other == entry.glyph or are_same_but_for_pairs(@entry(other), old @entry(other))
   }
 
   if seen is none and @has(entry.glyph) { fail Refusal.listed_twice(entry.glyph) }

@@ -27,6 +27,8 @@ pub fn Difference.heading(self) -> Text {
 }
 
 pub fn holders(atlas: Atlas, part: Char) -> List<Holder> {
+  // It lists just the other entries that hold the part or a linked form, so no step leads to
+  // itself.
   claim every glyph: Char {
     result.any(holder => holder.glyph == glyph)
       == (atlas.shapes.has(glyph)
@@ -43,9 +45,6 @@ pub fn holders(atlas: Atlas, part: Char) -> List<Holder> {
   claim every holder in result { holder.depth == depth_of(atlas, holder.glyph, part) }
 
   claim result.all_distinct(holder => holder.glyph)
-
-  // No step leads to itself.
-  claim every holder in result { holder.glyph != part }
 
   atlas.shapes.keys().filter_map(glyph => as_holder(atlas, glyph, part))
 }
