@@ -1,7 +1,6 @@
 // The changes to one pin that would find something new, set apart from the candidates.
 import ./desk
-import ./near_misses { NearMiss }
-import ./set_file { read_glyph }
+import ./near_misses { LabelRun, NearMiss }
 import ./tiles { Cautioned, Glyph, LookalikeTile, Lookalikes }
 
 const max_shown = 5
@@ -26,7 +25,7 @@ pub view NearMissList() {
 view Offer(miss: NearMiss, cautioned: Cautioned) {
   <div class="suggestion">
     <button on.click={desk.follow(miss.suggestion)}>
-      <Label text={miss.suggestion.label_among(desk.misses)}/>
+      <Label runs={miss.suggestion.label_among(desk.misses)}/>
     </button>
     <span class="gain">"{miss.gained.size} new"</span>
   </div>
@@ -38,11 +37,13 @@ view Offer(miss: NearMiss, cautioned: Cautioned) {
 }
 
 // The shapes are drawn large, since two that are easily mistaken may differ by one small stroke.
-view Label(text: Str) {
+view Label(runs: [LabelRun]) {
   <span>
-    for at, word in text.split(' ').list() key at {
-      if at > 0 { " " }
-      if read_glyph(word) is some(glyph) { <Glyph glyph={glyph} class="shape"/> } else { {word} }
+    for at, run in runs key at {
+      match run {
+        :words(words) => "{words}"
+        :shape(glyph) => <Glyph glyph={glyph} class="shape"/>
+      }
     }
   </span>
 }

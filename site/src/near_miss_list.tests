@@ -15,6 +15,7 @@ test "a misread piece leads to the right character, which isn't said to be found
   tab = open_tab("/")
   pin_all(tab, "礻刀", places: ["Left"])
   expect offered(tab) == ["Try 衤 for 礻", "1 new", "Take out 礻", "18 new", "Take out 刀", "5 new"]
+  expect tab.texts(css(".suggestion .shape")) == ["衤", "礻", "礻", "刀"]
   expect shown_for(tab, 1) == "初" and shown_for(tab, 3) == "社祈神祝視"
   expect tab.count(css(".near-misses .caution")) == 1
   tab.click(css(".near-misses ul:first-of-type a"))

@@ -130,17 +130,25 @@ fn suggestions(set: Characters, pins: [Pin], is_dead_end: Bool) -> List<Suggesti
   swaps + loosenings + removals
 }
 
-pub fn Suggestion.label_among(self, offered: [NearMiss]) -> Text {
-  words = @words()
-  is_ambiguous =
-    offered.any(other => other.suggestion != self and other.suggestion.words() == words)
-  if is_ambiguous { "{words} (pin {@index + 1})" } else { words }
+// A label is words and shapes in turn, kept apart so that the page can draw the shapes larger.
+pub type LabelRun = words(Text) | shape(Char)
+
+pub fn Suggestion.label_among(self, offered: [NearMiss]) -> List<LabelRun> {
+  pinned = LabelRun.shape(@pin.glyph)
+  var label: List<LabelRun> = match @change {
+    :swap(partner) => [:words("Try "), :shape(partner), :words(" for "), pinned]
+    :allow_anywhere => [:words("Allow "), pinned, :words(" anywhere")]
+    :take_out => [:words("Take out "), pinned]
+  }
+
+  if offered.any(other => @reads_like(other.suggestion)) {
+    label.push(:words(" (pin {@index + 1})"))
+  }
+
+  label
 }
 
-fn Suggestion.words(self) -> Text {
-  match @change {
-    :swap(partner) => "Try {partner} for {@pin.glyph}"
-    :allow_anywhere => "Allow {@pin.glyph} anywhere"
-    :take_out => "Take out {@pin.glyph}"
-  }
+// Only its pin's number would tell it from this other suggestion.
+fn Suggestion.reads_like(self, other: Suggestion) -> Bool {
+  other != self and other.change == @change and other.pin.glyph == @pin.glyph
 }

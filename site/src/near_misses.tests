@@ -8,10 +8,22 @@ fn anywhere(glyphs: Str) -> List<Pin> { glyphs.chars.list().map(glyph => Pin { g
 
 fn at(glyph: Char, place: Place) -> Pin { Pin { glyph, place } }
 
+fn as_text(label: [LabelRun]) -> Text {
+  var text = ""
+  for run in label {
+    match run {
+      :words(words) => text.add(words)
+      :shape(glyph) => text.push_char(glyph)
+    }
+  }
+
+  text
+}
+
 // Each suggestion's label and count, for the starter set.
 fn offered(pins: [Pin]) -> List<Text> {
   misses = near_misses(starter_set(), pins)
-  misses.map(miss => "{miss.suggestion.label_among(misses)}: {miss.gained.size}")
+  misses.map(miss => "{as_text(miss.suggestion.label_among(misses))}: {miss.gained.size}")
 }
 
 fn gained(pins: [Pin], index: Int) -> Text {
