@@ -10,13 +10,14 @@ import ./places { Slot, place_of }
 import ./spare_font/supply { NoFontNote }
 import ./steps { Depth, Holder, Neighbors }
 import ./tiles { Cautioned, Glyph, LookalikeTile, Lookalikes, Mark, PieceTile, PlaceIcon }
+import ./trail { extend_trail }
 
 var trail = List<Char>()
 
 task follow_the_reader {
   restart on address.focus
 
-  steps.extend_trail(edit @trail, address.focus)
+  extend_trail(edit @trail, address.focus)
 }
 
 // The pieces that answer the pins, if the character in view is a candidate.

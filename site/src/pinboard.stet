@@ -85,10 +85,10 @@ view PinRow(index: Int, pin: Pin) {
   </li>
 }
 
-pub fn candidate_count() -> Text { desk.candidates.size.with_noun("candidate", "candidates") }
+fn candidates_phrase() -> Text { desk.candidates.size.with_noun("candidate", "candidates") }
 
 view Candidates() {
-  <p class="count" role="status">{candidate_count()}</p>
+  <p class="count" role="status">{candidates_phrase()}</p>
   if desk.candidates.is_empty() {
     <NoCandidates/>
   } else {
@@ -158,7 +158,7 @@ pub view PinSummary() {
   <button class="primary summary" on.click={Window.scroll_to("pinboard")}>
     <Icon name={icons.pin}/>
     <span lang="ja">{desk.pins.map(pin => "{pin.glyph}").join(" ")}</span>
-    <span>{candidate_count()}</span>
+    <span>{candidates_phrase()}</span>
     if not desk.misses.is_empty() { <span class="lead">"See near misses"</span> }
   </button>
 }

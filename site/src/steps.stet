@@ -278,14 +278,3 @@ fn differs_across_layouts(a: Shape, b: Shape, changed: Slot) -> Bool {
 fn shares(a: Shape, b: Shape, side: Slot) -> Bool {
   a.part_in(side) is some(part) and b.part_in(side) == part
 }
-
-// The last few characters that were looked at. Going back to one drops those that came after it.
-pub fn extend_trail(edit trail: List<Char>, glyph: Char) {
-  claim trail.last() == glyph
-
-  if trail.find(glyph) is some(earlier) { trail.truncate(earlier) }
-  trail.push(glyph)
-  if trail.size > trail_length { _ = trail.remove(0) }
-}
-
-const trail_length = 8

@@ -187,11 +187,3 @@ test "in the starter, every step sideways leads back, and no entry or heading is
     expect others.all(other => groups[other].any(back => back.glyphs.has(glyph)))
   }
 }
-
-test "the trail is short, and going back cuts it" {
-  var trail = List<Char>()
-  for glyph in "abcdefghij".chars { extend_trail(edit trail, glyph) }
-  expect trail == "cdefghij".chars.list()
-  extend_trail(edit trail, 'd')
-  expect trail == ['c', 'd']
-}
