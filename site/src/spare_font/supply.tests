@@ -91,7 +91,7 @@ test "what can't be drawn has a ring of dashes, and its page and card give its c
   expect tab.texts(css("h1, .no-font")) == ["𠮟 isn't in this set", no_font("U+20B9F")]
 }
 
-test "a wrapped character is drawn only if the starter uses its wrapper in that way" {
+test "a wrapped character is drawn only if its wrapper wraps something in the starter" {
   tab = open_tab("/")
   add_entry(tab, '閑', "Under an arch", [("outside", "門"), ("inside", "木")])
   expect tab.texts(css("h1, .no-font")) == ["閑"]
