@@ -1,4 +1,4 @@
-import test_tabs { BrowserTab, css, open_tab, wait }
+import test_tabs { css, open_tab, wait }
 import ./reader { FullFonts, add_entry, glyphs_in, partners_shown }
 import ./spare_font/install { Fonts }
 import ./starter { starter_set }

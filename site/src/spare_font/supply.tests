@@ -1,5 +1,5 @@
 import json
-import test_tabs { BrowserTab, css, open_tab }
+import test_tabs { css, open_tab }
 import ../notebook { Notebook }
 import ../places { Layout }
 import ../reader { add_entry, open_file, type_and_save }
